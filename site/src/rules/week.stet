@@ -1,0 +1,106 @@
+// A week of lunches at one table. These are the only moves that a player has.
+import ./lunch { Lunch, ring_bell }
+import ./seating { Chair, Child, Seat, Seating, seat_count }
+import ./table { Menu }
+
+// A lunch at which someone had pudding, with the chairs as they were when the bell rang.
+pub data Served { chairs: Seating, eater: Seat }
+
+pub type Week {
+  pub readonly menus: [Menu; seat_count],
+  pub readonly chairs: Seating,
+  pub readonly served: List<Served>,
+}
+  // There's one absence for each pudding.
+  claim absences(@chairs) == @served.size
+  claim every day in 0..@served.size { absences(@served[day].chairs) == day }
+  // An unpicked child's seat never moves again, unless their lunch is taken back.
+  claim every method except [take_back] { keeps_absences((old self).chairs, @chairs) }
+
+spec fn absences(chairs: Seating) -> Int { chairs.count(chair => chair.is_absent) }
+
+pub spec fn keeps_absences(before: Seating, after: Seating) -> Bool {
+  every seat: Seat {
+    if before[seat].is_absent { after[seat] == before[seat] }
+  }
+}
+
+pub fn Week.new(children: [Child; seat_count], menus: [Menu; seat_count]) -> Week {
+  claim every seat: Seat { result.chairs[seat] == Chair { child: children[seat] } }
+
+  var chairs: Seating = [Chair { child: children[0] }; seat_count]
+  for seat in 0..seat_count { chairs[seat] = Chair { child: children[seat] } }
+
+  Week { menus, chairs, served: [] }
+}
+
+// Monday is day 0. A day lasts until someone has had its pudding.
+pub fn Week.day(self) -> Size { @served.size }
+
+pub fn Week.is_emptied(self) -> Bool {
+  claim result == @chairs.all(chair => chair.is_absent)
+
+  @served.size == seat_count
+}
+
+// On Sunday nobody is left, and Saturday's lunch is laid again.
+pub fn Week.menu_on(self, day: Size) -> Menu { @menus[min(day, seat_count - 1)] }
+
+// What would happen if the bell rang now.
+pub fn Week.lunch(self) -> Lunch { ring_bell(@chairs, @menu_on(@day())) }
+
+// Two children change places. Returns false if either has been unpicked.
+pub fn Week.swap_seats(edit self, a: Seat, b: Seat) -> Bool {
+  claim result == not ((old @chairs)[a].is_absent or (old @chairs)[b].is_absent)
+  claim if result {
+    @chairs[a] == (old @chairs)[b] and @chairs[b] == (old @chairs)[a]
+  } else {
+    self == old self
+  }
+
+  claim every seat: Seat {
+    seat == a or seat == b or @chairs[seat] == (old @chairs)[seat]
+  }
+
+  claim @served == old @served and @menus == old @menus
+
+  if @chairs[a].is_absent or @chairs[b].is_absent { return false }
+  @chairs.swap(a, b)
+  true
+}
+
+// Has lunch, and unpicks whoever gets the pudding. Returns false if nobody does.
+pub fn Week.serve(edit self) -> Bool {
+  claim if (old self).lunch().eater is some(eater) {
+    result
+      and @served == old @served + [Served { chairs: old @chairs, eater }]
+      and every seat: Seat {
+        @chairs[seat].child == (old @chairs)[seat].child
+          and @chairs[seat].is_absent == (seat == eater or (old @chairs)[seat].is_absent)
+      }
+  } else {
+    not result and self == old self
+  }
+
+  claim @menus == old @menus
+
+  eater = @lunch().eater else return false
+  @served.push(Served { chairs: @chairs, eater })
+  @chairs[eater].is_absent = true
+  true
+}
+
+// Goes back to just before the bell rang on an earlier day, and so takes back the later days too.
+pub fn Week.take_back(edit self, day: Size) {
+  claim if day < old @served.size {
+    @chairs == (old @served)[day].chairs
+      and @served == (old @served)[..day]
+      and @menus == old @menus
+  } else {
+    self == old self
+  }
+
+  if day >= @served.size { return }
+  @chairs = @served[day].chairs
+  @served.truncate(day)
+}
