@@ -7,6 +7,8 @@ pub const place_count = 7
 pub type Seat = Int where 0 <= it < seat_count
 pub type Place = Int where 0 <= it < place_count
 
+pub const seats: [Seat; seat_count] = [0, 1, 2, 3, 4, 5]
+
 // The pudding starts here, and nobody ever sits here.
 pub const seventh_place: Place = 6
 

@@ -1,0 +1,62 @@
+fn order_of(of: Week) -> List<Int> { of.chairs.map(chair => Int(chair.child.height)) }
+
+// Every seating that a player can reach today, found by making the player's own moves.
+fn every_seating(start: Week) -> List<Week> {
+  var found: List<Week> = [start], seen = Set.of([order_of(start)]), next = 0
+  while next < found.size {
+    for a in 0..seat_count {
+      for b in 0..a {
+        var moved = copy found[next]
+        if moved.swap_seats(a, b) and not seen.has(order_of(moved)) {
+          seen.add(order_of(moved))
+          found.push(moved)
+        }
+      }
+    }
+
+    next += 1
+  }
+
+  found
+}
+
+test "however a table is played, someone can always have pudding until it's empty" {
+  set_time_limit(120s)
+  sampler = each(Sampler.all)
+
+  // Two weeks with the same absences in the same seats have the same future.
+  var mornings = Map<Text, Week>()
+  mornings[""] = sampler.monday()
+  for seatings_today in [720, 120, 24, 6, 2, 1] {
+    var tomorrows = Map<Text, Week>()
+    for _, morning in mornings {
+      var seatings = every_seating(morning), fed = 0
+      expect seatings.size == seatings_today
+      for edit tried in seatings {
+        if not tried.serve() { continue }
+        fed += 1
+        absent = tried.chairs.map(chair => if chair.is_absent { chair.child.name } else { "" })
+        tomorrows[absent.join(",")] = tried
+      }
+
+      expect fed > 0
+    }
+
+    mornings = tomorrows
+  }
+
+  expect mornings.all((_, sunday) => sunday.is_emptied())
+}
+
+test "no table begins already solved" { expect each(Sampler.all).monday().lunch().eater is none }
+
+// The page tells threads apart by their sandwich, and children by their height.
+test "each day has one of each sandwich, and each table one child of each height" {
+  monday = each(Sampler.all).monday()
+  expect order_of(monday) == [0, 1, 2, 3, 4, 5]
+  for day in monday.menus {
+    expect Sandwich.all.all(sandwich => day.packed.has(sandwich))
+  }
+}
+
+expect Sampler.all.all(sampler => sampler.motto.split(' ').list().size == seat_count)
