@@ -1,0 +1,8 @@
+// The sampler, as a stack of layers.
+import ./linen { Linen }
+
+pub view Cloth() {
+  <section class="cloth" aria-label="The cloth">
+    <Linen/>
+  </section>
+}

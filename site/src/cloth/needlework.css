@@ -1,0 +1,4 @@
+.stitches { fill: none; stroke-width: 0.43; stroke-linecap: round; }
+.shadow { stroke: rgb(62 40 14 / 0.34); stroke-width: 0.46; translate: 0.07px 0.13px; }
+.shade { stroke: rgb(40 20 0 / 0.15); }
+.sheen { stroke: rgb(255 255 255 / 0.26); stroke-width: 0.13; translate: -0.06px -0.06px; }
