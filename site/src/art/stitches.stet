@@ -17,8 +17,8 @@ pub table Floss | symbol: u8 | color: Literal {
   crust         | 'a'        | "#b0702c"
   brown         | 'n'        | "#64391f"
   black         | 'k'        | "#28201f"
-  peach         | 'e'        | "#f4c39c"
-  tan           | 'f'        | "#d49a66"
+  peach         | 'e'        | "#f0b289"
+  tan           | 'f'        | "#cf8f58"
   umber         | 'i'        | "#a5683f"
 }
 

@@ -1,0 +1,164 @@
+// The charts for a child. In these, H is hair, S is skin and D is the dress, whose colors vary.
+import ../rules/samplers { Sampler }
+import ../rules/seating { Child, Height }
+import ./emblems { emblem }
+import ./lettering { lettered }
+import ./stitches { Floss, Stitch, charted, moved, width_of, without }
+import ./layout { seat_width }
+
+const figure_width = 17
+const feet_row = 31
+
+const face = """
+  .................
+  ......HHHHH......
+  .....HHHHHHH.....
+  ....HHHHHHHHH....
+  ....HSSSSSSSH....
+  ....SSkSSSkSS....
+  ....SSSSSSSSS....
+  ....SpSSSSSpS....
+  .....SSSmSSS.....
+  ......SSSSS......
+  """
+
+const smile = """
+  ......k...k......
+  .................
+  ......m...m......
+  .......mmm.......
+  """
+
+const pinafore = """
+  ....DDwDDDwDD....
+  ..DDDwwwwwwwDDD..
+  .DDDwwwwwwwwwDDD.
+  DDDDwwwwwwwwwDDDD
+  DD.DwwwwwwwwwD.DD
+  DD.DwwwwwwwwwD.DD
+  SS.DwwwwwwwwwD.SS
+  ...DwwwwwwwwwD...
+  ..DDwwwwwwwwwDD..
+  ..DDDwwwwwwwDDD..
+  """
+
+const hair_styles: [Str; 6] = [
+  """
+    .................
+    .................
+    .HH.r.......r.HH.
+    HHHr.........rHHH
+    HH.............HH
+    H...............H
+    """,
+  """
+    ........H.H......
+    .........H.......
+    ....H............
+    .................
+    .....HHH.........
+    ...S.........S...
+    """,
+  """
+    .................
+    .....H.....H.....
+    ....H.......H....
+    ...HDDDDDDDDDH...
+    ...H.........H...
+    ...H.........H...
+    ...H.........H...
+    ..HH.........HH..
+    ..HHH.......HHH..
+    """,
+  """
+    .....HH.H.HH.....
+    ...HHH.....HHH...
+    ..HHH.......HHH..
+    ...H.........H...
+    ..HH....H....HH..
+    ...H.........H...
+    """,
+  """
+    .................
+    .................
+    .................
+    ........S........
+    ...H.H.....H.H...
+    ...H.........H...
+    ..HH.........HH..
+    ..HH.........HH..
+    ..rr.........rr..
+    .HH...........HH.
+    """,
+  """
+    .................
+    .....DDDDDDD.....
+    ....DDDDyDDDD....
+    ....DDDDDDDDDDD..
+    .................
+    ...S.........S...
+    """,
+]
+
+const hair_colors: [Floss; 6] = [:orange, :brown, :black, :black, :yellow, :brown]
+const skin_colors: [Floss; 6] = [:peach, :peach, :tan, :umber, :peach, :tan]
+const dress_colors: [Floss; 6] = [:teal, :wine, :purple, :moss, :blue, :red]
+
+// The hair of each table's children, from the smallest to the biggest.
+table styles_at(sampler: Sampler) -> [Height; 6] {
+  :nursery    => [0, 1, 2, 3, 4, 5]
+  :schoolroom => [5, 4, 1, 2, 3, 0]
+  :orchard    => [2, 5, 0, 1, 3, 4]
+  :vicarage   => [3, 0, 2, 5, 1, 4]
+  :attic      => [4, 5, 1, 0, 3, 2]
+}
+
+pub fn dress_of(sampler: Sampler, child: Child) -> Floss {
+  dress_colors[(child.height + Int(sampler) * 5) % dress_colors.size]
+}
+
+// A child above their name, placed in a seat's box.
+pub fn portrait(sampler: Sampler, child: Child) -> List<Stitch> {
+  style = styles_at(sampler)[child.height]
+  dress = dress_of(sampler, child)
+  body = charted(dyed("{face}\n{pinafore}\n{skirt_and_legs(child.height)}", style, dress))
+  details = charted(dyed(hair_styles[style], style, dress)) + moved(emblem(child.habit), 5, 12)
+  name = lettered(child.name, dress)
+  stood(without(body, details) + details, child.height)
+    + moved(name, (seat_width - width_of(name)) / 2, feet_row + 2)
+}
+
+// The eyes and mouth of a child who has had pudding, to go over their portrait.
+pub fn smile_of(child: Child) -> List<Stitch> { stood(moved(charted(smile), 0, 5), child.height) }
+
+fn skirt_and_legs(height: Height) -> Text {
+  ".DDDDDDDDDDDDDDD.\n".repeat(height)
+    + ".DcDcDcDcDcDcDcD.\n"
+    + "......S...S......\n".repeat(1 + (height + 1) / 2)
+    + ".....kk...kk....."
+}
+
+// Everyone's feet are on the same row, so that their heights can be compared.
+fn stood(figure: [Stitch], height: Height) -> List<Stitch> {
+  rows = face.lines().size + pinafore.lines().size + skirt_and_legs(height).lines().size
+  moved(figure, (seat_width - figure_width) / 2, feet_row + 1 - rows)
+}
+
+fn dyed(chart: Str, style: Height, dress: Floss) -> Text {
+  chart
+    .replace("H", "{Char(hair_colors[style].symbol)}")
+    .replace("S", "{Char(skin_colors[style].symbol)}")
+    .replace("D", "{Char(dress.symbol)}")
+}
+
+test "every child fits their box, and is drawn taller than the one before" {
+  sampler = each(Sampler.all)
+  var last_eyes = feet_row
+  for chair in sampler.monday().chairs {
+    expect portrait(sampler, chair.child)
+      .all(stitch => 0 <= stitch.x < seat_width and stitch.y >= 0)
+    eyes = smile_of(chair.child)[0].y
+    expect eyes < last_eyes
+    last_eyes = eyes
+  }
+}
