@@ -20,3 +20,12 @@ pub view Stitches(sewn: List<Stitch>) {
     <path class="sheen" d={@rising}/>
   </g>
 }
+
+// A small piece of stitching by itself, such as a sandwich in a list.
+pub view Patch(sewn: List<Stitch>, ...svg) {
+  live height = sewn.map(stitch => stitch.y + 1).max() else 0
+
+  <svg viewBox="0 0 {stitches.width_of(sewn)} {@height}" aria-hidden="true" ...>
+    <Stitches sewn={sewn}/>
+  </svg>
+}

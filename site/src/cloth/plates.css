@@ -1,0 +1,28 @@
+.patch { display: block; flex: none; width: calc(12 * var(--stitch)); overflow: visible; }
+
+.dish { pointer-events: none; will-change: transform; transition: left 0.4s, top 0.4s; }
+
+.filling {
+  position: absolute;
+  top: 100%;
+  left: 50%;
+  translate: -50% 0;
+  padding: 0 0.2em;
+  border-radius: 0.4em;
+  font: italic calc(2.8 * var(--stitch)) / 1.1 var(--font-sans);
+  white-space: nowrap;
+  background: rgb(231 220 194 / 0.85);
+}
+
+.price {
+  display: flex;
+  gap: var(--stitch);
+  align-items: center;
+  justify-content: end;
+  font: italic calc(3.4 * var(--stitch)) / 1.1 var(--font-sans);
+  text-align: right;
+}
+
+.price b { display: block; color: #87222f; }
+.price.sandwich { justify-content: start; text-align: left; }
+.price.sandwich span { width: min-content; min-width: calc(12 * var(--stitch)); }
