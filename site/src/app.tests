@@ -1,4 +1,5 @@
-import test_tabs { css, open_tab }
+import test_tabs { css, open_tab, wait }
+import ./helpers { seated }
 
 with test_tabs
 
@@ -13,4 +14,31 @@ test "each child's sandwich is laid, and the pudding's price is shown" {
   expect tab.texts(css(".dish"))
     == ["sardine", "strawberry jam", "cheese", "egg", "plum jam", "cress", "blancmange"]
   expect tab.texts(css(".price b")) == ["blancmange", "strawberry jam"]
+}
+
+test "pressing one child and then another makes them change places" {
+  tab = open_tab("/")
+  tab.click("Bert, seat 2")
+  tab.click("Edie, seat 5")
+  expect seated(tab) == "Ada Edie Cora Dev Bert Fred"
+  expect tab.is_focused("Edie, seat 2")
+}
+
+test "pressing a child twice puts them down again" {
+  tab = open_tab("/")
+  tab.click("Bert, seat 2")
+  expect tab.attribute("Bert, seat 2", "aria-pressed") == "true"
+  tab.click("Bert, seat 2")
+  tab.click("Edie, seat 5")
+  expect seated(tab) == "Ada Bert Cora Dev Edie Fred"
+}
+
+test "a child can be dragged onto another, and goes home if dropped anywhere else" {
+  tab = open_tab("/")
+  tab.drag("Ada, seat 1", "Dev, seat 4")
+  wait(1s)
+  expect seated(tab) == "Dev Bert Cora Ada Edie Fred"
+  tab.drag("Bert, seat 2", css("h1"))
+  expect seated(tab) == "Dev Bert Cora Ada Edie Fred"
+  expect tab.count(css(".carried, .seat [aria-pressed=true]")) == 0
 }

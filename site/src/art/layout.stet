@@ -26,6 +26,15 @@ pub table seat_corner(seat: Seat) -> (Int, Int) {
   5 => (20, 16)
 }
 
+// The seat whose box or plate a point is in.
+pub fn seat_under(point: Point) -> Seat? {
+  seating.seats.first_where(seat => {
+    (x, y) = seat_corner(seat)
+    is_in_box = F64(x) <= point.x < F64(x + seat_width) and F64(y) <= point.y < F64(y + seat_height)
+    is_in_box or point.distance_to(plate_at(seat)) <= plate_radius
+  })
+}
+
 // How far round the table a place is, in turns from the top, which is where the seventh place is.
 pub fn bearing(place: F64) -> F64 { (place + 1.0) / F64(place_count) }
 

@@ -8,3 +8,36 @@ svg { position: absolute; inset: 0; width: 100%; height: 100%; overflow: visible
   text-align: center;
   text-wrap: balance;
 }
+
+.age {
+  position: absolute;
+  top: calc(29 * var(--stitch));
+  left: calc(26 * var(--stitch));
+  font: italic calc(2.9 * var(--stitch)) / 1.2 var(--font-sans);
+  color: #6a5238;
+  white-space: nowrap;
+}
+
+.seat { will-change: transform; transition: left 0.4s, top 0.4s; }
+
+/* The pointer passes through a carried child, or dropping them would count as a click too. */
+.seat.carried { z-index: 2; transition: none; pointer-events: none; }
+
+button {
+  position: absolute;
+  inset: 0;
+  width: 100%;
+  border-radius: calc(5 * var(--stitch));
+  background: none;
+  outline: calc(0.4 * var(--stitch)) dashed transparent;
+  outline-offset: 0;
+  cursor: grab;
+}
+
+@media (hover: hover) {
+  button:hover { outline-color: rgb(100 57 31 / 0.3); }
+}
+
+button:focus-visible { outline: 2px solid #2f62a3; }
+button[aria-pressed="true"], .target button { outline-color: #87222f; background: rgb(255 253 245 / 0.4); }
+.carried button { outline: none; cursor: grabbing; rotate: -4deg; filter: drop-shadow(0 0.4rem 0.25rem rgb(40 20 0 / 0.4)); }

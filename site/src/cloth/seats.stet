@@ -1,24 +1,94 @@
-// The six children on the cloth.
+// The six children on the cloth. One is moved by a drag, or by pressing them and then another.
+import page
+import extra/sortable/dragging
 import ../art/children { portrait }
-import ../art/layout { seat_corner, seat_height, seat_width }
+import ../art/layout { Point, cloth_width, seat_corner, seat_height, seat_width }
 import ../game
 import ../rules/seating { Chair, Seat }
 import ./needlework { Stitches }
 import ./pinned { Pinned }
 
+data Carried { seat: Seat, at: Point }
+
 pub view Seats() {
-  for seat in seating.seats {
-    <SeatedChild seat={seat} chair={game.week.chairs[seat]}/>
+  var carried: Carried? = none
+  live drag = dragging.drag<Seat>(
+    on.lift: lift(value),
+    on.follow: follow(),
+    on.drop: drop(),
+    on.cancel: @carried = none,
+  )
+  live target = if @carried is some(carried) { layout.seat_under(carried.at) } else { none }
+
+  // The elements keep one order whoever sits where, so that a child glides and keeps the focus.
+  live by_height = seating.seats.sorted_by(seat => game.week.chairs[seat].child.height)
+
+  fn lift(seat: Seat) {
+    game.put_down()
+    @carried = Carried { seat, at: on_cloth(@drag.pointer) }
   }
+
+  fn follow() {
+    at = on_cloth(@drag.pointer)
+    if edit @carried is some(carried) { carried.at = at }
+  }
+
+  fn drop() {
+    if @carried is some(carried) and @target is some(target) {
+      game.change_seats(carried.seat, target)
+    }
+
+    @carried = none
+  }
+
+  <div on.touchmove={if @drag.is_lifted { event.prevent_default() }}>
+    for seat in @by_height key game.week.chairs[seat].child.name {
+      chair = game.week.chairs[seat]
+      is_carried = @carried?.seat == seat
+      corner = corner_of(seat, @carried)
+      <Pinned
+        class="seat"
+        class.carried={is_carried}
+        class.target={@target == seat and not is_carried and not chair.is_absent}
+        x={corner.x}
+        y={corner.y}
+        width={seat_width}
+        height={seat_height}
+      >
+        <button
+          class="plain"
+          aria-label="{chair.child.name}, seat {seat + 1}"
+          aria-describedby="habit-{seat}"
+          aria-pressed={game.held == seat}
+          on.click={game.pick(seat)}
+          on.pointerdown={if not chair.is_absent { @drag.begin(seat, event.handle) }}
+        >
+          <Portrait chair={chair}/>
+          <span class="age">"aged {chair.child.age()}"</span>
+          <span class="habit" id="habit-{seat}">{chair.child.habit.words}</span>
+        </button>
+      </Pinned>
+    }
+  </div>
 }
 
-view SeatedChild(seat: Seat, chair: Chair) {
-  (x, y) = seat_corner(seat)
+fn corner_of(seat: Seat, carried: Carried?) -> Point {
+  if carried is some(hand) and hand.seat == seat {
+    return Point { x: hand.at.x - F64(seat_width / 2), y: hand.at.y - F64(seat_height / 2) }
+  }
 
-  <Pinned class="seat" x={F64(x)} y={F64(y)} width={seat_width} height={seat_height}>
-    <svg viewBox="0 0 {seat_width} {seat_height}" aria-hidden="true">
-      <Stitches sewn={portrait(game.sampler, chair.child)}/>
-    </svg>
-    <span class="habit">{chair.child.habit.words}</span>
-  </Pinned>
+  (x, y) = seat_corner(seat)
+  Point { x: F64(x), y: F64(y) }
+}
+
+fn on_cloth(pointer: dragging.Point) -> Point {
+  cloth = page.rect(".cloth") else panic("the seats are drawn on the cloth")
+  scale = F64(cloth_width) / cloth.width
+  Point { x: (pointer.x - cloth.x) * scale, y: (pointer.y - cloth.y) * scale }
+}
+
+view Portrait(chair: Chair) {
+  <svg viewBox="0 0 {seat_width} {seat_height}" aria-hidden="true">
+    <Stitches sewn={portrait(game.sampler, chair.child)}/>
+  </svg>
 }

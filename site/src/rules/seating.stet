@@ -31,6 +31,10 @@ pub type Height = Int where 0 <= it < seat_count
 
 pub data Child { name: Text, height: Height, habit: Habit }
 
+// The page gives ages, which are easier to compare than drawings. The younger is always the
+// smaller.
+pub fn Child.age(self) -> Int { @height + 5 }
+
 // A child who has been unpicked is absent, but still has a chair, a height and a habit.
 pub data Chair { child: Child, is_absent: Bool = false }
 
