@@ -1,8 +1,9 @@
 import ./cloth/cloth { Cloth }
+import ./panel/panel { Panel }
 
 view Page() {
   <main class="room dark">
     <Cloth/>
-    <aside><h1>"Whoever Gets the Pudding"</h1></aside>
+    <Panel/>
   </main>
 }

@@ -1,5 +1,5 @@
 import test_tabs { css, open_tab, wait }
-import ./helpers { seated }
+import ./helpers { plates, seated }
 
 with test_tabs
 
@@ -11,7 +11,7 @@ test "the page opens on the cloth" {
 
 test "each child's sandwich is laid, and the pudding's price is shown" {
   tab = open_tab("/")
-  expect tab.texts(css(".dish"))
+  expect plates(tab)
     == ["sardine", "strawberry jam", "cheese", "egg", "plum jam", "cress", "blancmange"]
   expect tab.texts(css(".price b")) == ["blancmange", "strawberry jam"]
 }

@@ -1,14 +1,35 @@
 // The sampler, as a stack of layers.
+import ../art/scenery
+import ../art/stitches { charted }
 import ../game
 import ./linen { Linen }
+import ./needlework { Patch }
+import ./pinned { Pinned }
 import ./plates { Plates, Price }
 import ./seats { Seats }
+import ./trails { Trails }
 
 pub view Cloth() {
   <section class="cloth" aria-label="The cloth">
     <Linen/>
-    <Price menu={game.week.lunch().first.menu}/>
+    <Price menu={game.lunch.first.menu}/>
+    <Trails/>
     <Seats/>
-    <Plates now={game.week.lunch().first}/>
+    <Plates/>
+    <Bell/>
   </section>
+}
+
+view Bell() {
+  <Pinned x={92.0} y={134.0} width={12} height={11}>
+    <button
+      class="plain bell"
+      class.ringing={game.stage == :trading(0)}
+      aria-label="The stitched bell"
+      disabled={game.is_playing}
+      on.click={game.ring()}
+    >
+      <Patch sewn={charted(scenery.bell)}/>
+    </button>
+  </Pinned>
 }

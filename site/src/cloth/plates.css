@@ -1,6 +1,7 @@
 .patch { display: block; flex: none; width: calc(12 * var(--stitch)); overflow: visible; }
 
-.dish { pointer-events: none; will-change: transform; transition: left 0.4s, top 0.4s; }
+.dish { pointer-events: none; will-change: transform; }
+.arranging .dish { transition: left 0.4s, top 0.4s; }
 
 .filling {
   position: absolute;

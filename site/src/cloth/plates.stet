@@ -2,18 +2,41 @@
 import ../art/dishes { dish, dish_height, dish_width }
 import ../art/layout { Point, plate_at }
 import ../rules/food { Food }
-import ../rules/table { Menu, Table }
+import ../rules/table { Menu }
+import ../rules/seating { Place }
+import ../game
+import ../art/threads
 import ./needlework { Patch }
 import ./pinned { Pinned }
 
-pub view Plates(now: Table) {
-  for place, served in now.plates key served { <Dish served={served} at={plate_at(place)}/> }
+pub view Plates() {
+  live now = game.lunch.turns.get(game.turns_done)?.before else game.lunch.last
+
+  <div class.arranging={game.stage == :arranging} aria-hidden="true">
+    // The elements keep one order wherever the food goes, so that it can glide.
+    for served in @now.plates.sorted_by(served => served.label()) key served {
+      place = @now.plates.find(served) else continue
+      <Dish served={served} place={place} at={position_of(place)}/>
+    }
+  </div>
 }
 
-view Dish(served: Food, at: Point) {
+fn position_of(place: Place) -> Point {
+  :trading(index) = game.stage else return plate_at(place)
+  threads.position(game.lunch.turns[index], index, place, game.progress)
+}
+
+view Dish(served: Food, place: Place, at: Point) {
   live sewn = dish(served)
 
-  <Pinned class="dish" x={at.x - 6.0} y={at.y - 6.0} width={dish_width} height={dish_height}>
+  <Pinned
+    class="dish"
+    data-place={place + 1}
+    x={at.x - 6.0}
+    y={at.y - 6.0}
+    width={dish_width}
+    height={dish_height}
+  >
     <Patch class="patch" sewn={@sewn}/>
     <span class="filling">{served.label()}</span>
   </Pinned>

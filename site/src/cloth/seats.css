@@ -35,9 +35,10 @@ button {
 }
 
 @media (hover: hover) {
-  button:hover { outline-color: rgb(100 57 31 / 0.3); }
+  button:enabled:hover { outline-color: rgb(100 57 31 / 0.3); }
 }
 
+button:disabled { opacity: 1; cursor: default; }
 button:focus-visible { outline: 2px solid #2f62a3; }
 button[aria-pressed="true"], .target button { outline-color: #87222f; background: rgb(255 253 245 / 0.4); }
 .carried button { outline: none; cursor: grabbing; rotate: -4deg; filter: drop-shadow(0 0.4rem 0.25rem rgb(40 20 0 / 0.4)); }

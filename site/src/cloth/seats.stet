@@ -60,8 +60,11 @@ pub view Seats() {
           aria-label="{chair.child.name}, seat {seat + 1}"
           aria-describedby="habit-{seat}"
           aria-pressed={game.held == seat}
+          disabled={game.is_playing}
           on.click={game.pick(seat)}
-          on.pointerdown={if not chair.is_absent { @drag.begin(seat, event.handle) }}
+          on.pointerdown={
+            if not (chair.is_absent or game.is_playing) { @drag.begin(seat, event.handle) }
+          }
         >
           <Portrait chair={chair}/>
           <span class="age">"aged {chair.child.age()}"</span>

@@ -1,0 +1,62 @@
+import test_tabs { becomes_true, css, wait }
+import ./helpers { narration, open_page, plates, seated }
+
+with test_tabs
+
+// The first lunch, if nobody is moved. This was worked out by hand.
+const monday: [Str; 12] = [
+  "Ada gives Bert the sardine, and gets the strawberry jam.",
+  "Bert has no triangle to pass, and keeps the sardine.",
+  "Cora gives Ada the cheese, and gets the strawberry jam.",
+  "Dev gives Fred the egg, and gets the cress.",
+  "Edie gives Cora the plum jam, and gets the strawberry jam.",
+  "Fred gives Ada the egg, and gets the cheese.",
+  "Ada has no crusts to pass, and keeps the egg.",
+  "Bert has no triangle to pass, and keeps the sardine.",
+  "Cora gives Ada the plum jam, and gets the egg.",
+  "Dev gives Fred the cress, and gets the cheese.",
+  "Edie gives Ada the strawberry jam, and gets the plum jam.",
+  "Fred gives Ada the cress, and gets the strawberry jam.",
+]
+
+test "the bell plays each turn in order, and lights its seat's number" {
+  tab = open_page()
+  tab.click("Ring the bell")
+  for index, line in monday {
+    expect becomes_true(2s, () => narration(tab) == line)
+    expect tab.texts(css(".seat-number.current")) == ["{index % 6 + 1}"]
+  }
+
+  wait(2s)
+  expect narration(tab) == "No pudding. The strawberry jam ended up with Fred. Try other seats."
+  expect plates(tab)
+    == ["cress", "sardine", "egg", "cheese", "plum jam", "strawberry jam", "blancmange"]
+  expect tab.count(css(".thread")) == 18
+}
+
+test "the same seven foods are drawn in every frame" {
+  tab = open_page()
+  laid = plates(tab).sorted()
+  tab.click("The stitched bell")
+  always(() => plates(tab).sorted() == laid, () => wait(20s))
+}
+
+test "a thread has its sandwich's color, and runs from its old plate to its new one" {
+  tab = open_page()
+  tab.click("Ring the bell")
+  wait(2s)
+  sardine = tab.attribute(css(".floss[stroke='#2f62a3']"), "d") else ""
+  expect sardine.starts_with("M121.0,59.0Q") and sardine.ends_with(" 127.0,85.0")
+}
+
+test "nobody moves during lunch, and a move afterward clears the threads" {
+  tab = open_page()
+  tab.click("Ring the bell")
+  expect tab.is_disabled("Ada, seat 1")
+  tab.click("Skip ahead")
+  expect tab.count(css(".thread")) == 18
+  helpers.change_seats(tab, 1, 3)
+  expect seated(tab) == "Cora Bert Ada Dev Edie Fred"
+  expect plates(tab)[..3] == ["cheese", "strawberry jam", "sardine"]
+  expect tab.count(css(".thread")) == 0
+}
