@@ -1,8 +1,12 @@
 // The table that's being played, and what the player is doing to it.
 import ./rules/samplers { Sampler }
 import ./rules/seating { Seat }
+import ./rules/week { Week }
 
 const turn_ms = 1400.0
+const smile_ms = 2000.0
+const unpicking_ms = 9000.0
+const sewing_ms = 2200.0
 const longest_frame_ms = 250.0
 
 pub var sampler = Sampler.nursery
@@ -15,31 +19,67 @@ pub var held: Seat? = none
 pub var remark: Text? = none
 
 // How far the showing of a lunch has got. `trading` has the index of the turn that's being taken.
-pub type Stage = arranging | trading(Size) | over
+pub type Stage = arranging | trading(Size) | smiling | unpicking | sewing | over
 
 pub var stage = Stage.arranging
 
 // How much of the stage has gone by, from 0 to 1.
 pub var progress = 0.0
 
-pub live lunch = @week.lunch()
+// The week as it was when the bell rang. The cloth goes on showing that day until the next is laid.
+var rung: Week? = none
+
+pub live morning = @rung else @week
+pub live lunch = @morning.lunch()
+pub live is_day_done = @stage == :over and @lunch.eater is not none
 pub live is_playing = @stage is not (:arranging | :over)
 
 pub live turns_done: Size = match @stage {
   :arranging => 0
   :trading(index) => index
-  :over => @lunch.turns.size
+  else => @lunch.turns.size
 }
 
 pub live current_turn = if @stage is :trading(index) { @lunch.turns.get(index) } else { none }
 
-pub action ring() {
+pub fn ring() {
+  if @is_playing { return }
+  lay_table()
+  @rung = @week
+  trade()
+}
+
+action trade() {
   skip if running
 
-  (@held, @remark) = (none, none)
   for index in 0..@lunch.turns.size { await play(:trading(index), turn_ms) }
 
+  end_lunch()
+}
+
+action end_lunch() {
+  skip if running
+
+  if @week.serve() {
+    await play(:smiling, smile_ms)
+    await play(:unpicking, unpicking_ms)
+    await play(:sewing, sewing_ms)
+  }
+
   @stage = :over
+}
+
+// How much of a seat's child has been unpicked, or none if they haven't had pudding.
+pub fn unpicked(seat: Seat) -> F64? {
+  if @morning.chairs[seat].is_absent { return 1.0 }
+  if @lunch.eater != seat { return none }
+  match @stage {
+    :arranging | :trading(_) => none
+    :smiling => 0.0
+    // The needle slows down for the face.
+    :unpicking => @progress * (2.0 - @progress)
+    :sewing | :over => 1.0
+  }
 }
 
 fn play(next: Stage, milliseconds: F64) {
@@ -55,12 +95,24 @@ fn play(next: Stage, milliseconds: F64) {
 }
 
 pub fn skip_ahead() {
-  if not @is_playing { return }
-  ring.stop()
-  @stage = :over
+  if @stage is :trading(_) {
+    trade.stop()
+    end_lunch()
+  } else if @is_playing {
+    end_lunch.stop()
+    @stage = :over
+  }
+}
+
+// Stops showing a lunch, and lays today's afresh.
+pub fn lay_table() {
+  trade.stop()
+  end_lunch.stop()
+  (@stage, @rung, @held, @remark) = (:arranging, none, none, none)
 }
 
 pub fn pick(seat: Seat) {
+  if @is_day_done { lay_table() }
   if @held is some(first) and first != seat {
     change_seats(first, seat)
   } else if @held is none and may_move(seat) {
@@ -75,7 +127,7 @@ pub fn put_down() { @held = none }
 pub fn change_seats(a: Seat, b: Seat) {
   @held = none
   if @is_playing or a == b or not may_move(a) or not may_move(b) { return }
-  @stage = :arranging
+  lay_table()
   _ = @week.swap_seats(a, b)
 }
 

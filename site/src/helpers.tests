@@ -30,3 +30,19 @@ pub fn open_page() -> BrowserTab {
   tab.set_frame_rate(10)
   tab
 }
+
+// Rings the bell and skips to the end, at a lunch where someone gets the pudding.
+pub fn serve(tab: BrowserTab) {
+  for label in ["Ring the bell", "Skip ahead", "Skip ahead"] { tab.click(label) }
+}
+
+// Bert is unpicked from the first seat.
+pub fn open_on_tuesday() -> BrowserTab {
+  tab = open_page()
+  change_seats(tab, 1, 2)
+  serve(tab)
+  tab.click("On to Tuesday")
+  tab
+}
+
+pub fn motto(tab: BrowserTab) -> Text? { tab.attribute(css(".motto"), "aria-label") }

@@ -2,6 +2,7 @@
 import ./rules/lunch { Lunch, Turn }
 import ./rules/seating { Habit, Place, seventh_place }
 import ./rules/table { Table }
+import ./rules/week { Week }
 
 pub const day_names: [Str; 7] = [
   "Monday", "Tuesday", "Wednesday", "Thursday", "Friday", "Saturday", "Sunday",
@@ -10,6 +11,18 @@ pub const day_names: [Str; 7] = [
 fn name_at(laid: Table, place: Place) -> Text {
   chair = laid.chairs.get(place) else return "the seventh place"
   if chair.is_absent { "{chair.child.name}’s place" } else { chair.child.name }
+}
+
+pub fn of_morning(today: Week, motto: Str) -> Text {
+  match today.chairs.filter(chair => not chair.is_absent) {
+    [] => "Everyone has had pudding. “{motto}.”"
+    [last] =>
+      "Only {last.child.name} is left, with nowhere else to sit. Ring the bell when you’re ready."
+    _ if today.day() == 0 =>
+      "Drag a child to another seat, or press two to swap them. Then ring the bell."
+    else =>
+      "New sandwiches today. An empty place can’t move or eat, but it can pass the pudding on."
+  }
 }
 
 pub fn of_turn(turn: Turn) -> Text {
@@ -40,6 +53,7 @@ table excuse(habit: Habit) -> Str {
 // Says where the sandwich that was wanted went instead.
 pub fn of_failure(eaten: Lunch) -> Text {
   last = eaten.last
+  if last.chairs.all(chair => chair.is_absent) { return "It was a very quiet lunch." }
   if last.plates.find(:pudding(last.menu.pudding)) is some(place) and place != seventh_place {
     return "The pudding got as far as {name_at(last, place)}, where there is nobody to eat it."
   }

@@ -122,14 +122,29 @@ pub fn portrait(sampler: Sampler, child: Child) -> List<Stitch> {
   style = styles_at(sampler)[child.height]
   dress = dress_of(sampler, child)
   body = charted(dyed("{face}\n{pinafore}\n{skirt_and_legs(child.height)}", style, dress))
-  details = charted(dyed(hair_styles[style], style, dress)) + moved(emblem(child.habit), 5, 12)
-  name = lettered(child.name, dress)
-  stood(without(body, details) + details, child.height)
-    + moved(name, (seat_width - width_of(name)) / 2, feet_row + 2)
+  details = charted(dyed(hair_styles[style], style, dress)) + badge(child)
+  stood(without(body, details) + details, child.height) + name_of(sampler, child)
+}
+
+pub fn name_of(sampler: Sampler, child: Child) -> List<Stitch> {
+  name = lettered(child.name, dress_of(sampler, child))
+  moved(name, (seat_width - width_of(name)) / 2, feet_row + 2)
 }
 
 // The eyes and mouth of a child who has had pudding, to go over their portrait.
 pub fn smile_of(child: Child) -> List<Stitch> { stood(moved(charted(smile), 0, 5), child.height) }
+
+pub fn emblem_on(child: Child) -> List<Stitch> { stood(badge(child), child.height) }
+
+fn badge(child: Child) -> List<Stitch> { moved(emblem(child.habit), 5, 12) }
+
+// A child comes out from the bottom up, back and forth along the rows. The smile goes last, and the
+// habit stays.
+pub fn unpicking_order(sampler: Sampler, child: Child) -> List<Stitch> {
+  rest = without(portrait(sampler, child), smile_of(child) + emblem_on(child))
+  rest.sorted_by(stitch => (-stitch.y, if stitch.y % 2 == 0 { stitch.x } else { -stitch.x }))
+    + smile_of(child)
+}
 
 fn skirt_and_legs(height: Height) -> Text {
   ".DDDDDDDDDDDDDDD.\n".repeat(height)

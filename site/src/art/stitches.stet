@@ -64,6 +64,10 @@ pub fn rising_strokes(stitches: [Stitch]) -> Text {
   stitches.map(stitch => "M{stitch.x} {stitch.y}m.2 .8l.6-.6").join("")
 }
 
+pub fn centers(stitches: [Stitch]) -> Text {
+  stitches.map(stitch => "M{stitch.x} {stitch.y}m.5 .5h0").join("")
+}
+
 // The needle went in at each corner, and neighboring stitches share their holes.
 pub fn needle_holes(stitches: [Stitch]) -> Text {
   var corners = Set<(Int, Int)>(), path = ""

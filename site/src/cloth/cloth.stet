@@ -2,6 +2,7 @@
 import ../art/scenery
 import ../art/stitches { charted }
 import ../game
+import ./border { Motto }
 import ./linen { Linen }
 import ./needlework { Patch }
 import ./pinned { Pinned }
@@ -12,6 +13,7 @@ import ./trails { Trails }
 pub view Cloth() {
   <section class="cloth" aria-label="The cloth">
     <Linen/>
+    <Motto/>
     <Price menu={game.lunch.first.menu}/>
     <Trails/>
     <Seats/>
@@ -26,7 +28,7 @@ view Bell() {
       class="plain bell"
       class.ringing={game.stage == :trading(0)}
       aria-label="The stitched bell"
-      disabled={game.is_playing}
+      disabled={game.is_playing or game.is_day_done}
       on.click={game.ring()}
     >
       <Patch sewn={charted(scenery.bell)}/>

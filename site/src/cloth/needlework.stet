@@ -29,3 +29,13 @@ pub view Patch(sewn: List<Stitch>, ...svg) {
     <Stitches sewn={sewn}/>
   </svg>
 }
+
+// A needle that's pulling `reach` stitches' length of crimped thread out of the cloth.
+pub view Needle(at: Stitch, floss: Floss, reach: F64) {
+  wave = reach / 8.0
+
+  <g class="needle" transform="translate({at.x} {at.y}) rotate(20)">
+    <path stroke={floss.color} d="M0 0q{wave / 2.0} 1.2 {wave} 0{"t{wave} 0".repeat(7)}q1 3-2 5"/>
+    <path class="steel" d="M{reach - 1.0} 0q.4-.7 2-.5l9 .5l-9 .5q-1.6 .2-2-.5Z"/>
+  </g>
+}

@@ -1,5 +1,3 @@
-svg { position: absolute; inset: 0; width: 100%; height: 100%; overflow: visible; pointer-events: none; }
-
 .habit {
   position: absolute;
   inset: calc(38.6 * var(--stitch)) 0 auto;
@@ -42,3 +40,4 @@ button:disabled { opacity: 1; cursor: default; }
 button:focus-visible { outline: 2px solid #2f62a3; }
 button[aria-pressed="true"], .target button { outline-color: #87222f; background: rgb(255 253 245 / 0.4); }
 .carried button { outline: none; cursor: grabbing; rotate: -4deg; filter: drop-shadow(0 0.4rem 0.25rem rgb(40 20 0 / 0.4)); }
+.absent button:enabled { cursor: not-allowed; }

@@ -1,11 +1,10 @@
 // The six children on the cloth. One is moved by a drag, or by pressing them and then another.
 import page
 import extra/sortable/dragging
-import ../art/children { portrait }
 import ../art/layout { Point, cloth_width, seat_corner, seat_height, seat_width }
 import ../game
 import ../rules/seating { Chair, Seat }
-import ./needlework { Stitches }
+import ./portrait { Portrait }
 import ./pinned { Pinned }
 
 data Carried { seat: Seat, at: Point }
@@ -48,6 +47,7 @@ pub view Seats() {
       corner = corner_of(seat, @carried)
       <Pinned
         class="seat"
+        class.absent={chair.is_absent}
         class.carried={is_carried}
         class.target={@target == seat and not is_carried and not chair.is_absent}
         x={corner.x}
@@ -57,7 +57,7 @@ pub view Seats() {
       >
         <button
           class="plain"
-          aria-label="{chair.child.name}, seat {seat + 1}"
+          aria-label="{chair.child.name}, seat {seat + 1}{if chair.is_absent { ", unpicked" } else { "" }}"
           aria-describedby="habit-{seat}"
           aria-pressed={game.held == seat}
           disabled={game.is_playing}
@@ -66,7 +66,7 @@ pub view Seats() {
             if not (chair.is_absent or game.is_playing) { @drag.begin(seat, event.handle) }
           }
         >
-          <Portrait chair={chair}/>
+          <Portrait child={chair.child} unpicked={game.unpicked(seat)}/>
           <span class="age">"aged {chair.child.age()}"</span>
           <span class="habit" id="habit-{seat}">{chair.child.habit.words}</span>
         </button>
@@ -88,10 +88,4 @@ fn on_cloth(pointer: dragging.Point) -> Point {
   cloth = page.rect(".cloth") else panic("the seats are drawn on the cloth")
   scale = F64(cloth_width) / cloth.width
   Point { x: (pointer.x - cloth.x) * scale, y: (pointer.y - cloth.y) * scale }
-}
-
-view Portrait(chair: Chair) {
-  <svg viewBox="0 0 {seat_width} {seat_height}" aria-hidden="true">
-    <Stitches sewn={portrait(game.sampler, chair.child)}/>
-  </svg>
 }

@@ -10,8 +10,30 @@ fn narration() -> Text {
   }
 
   if game.current_turn is some(turn) { return story.of_turn(turn) }
-  if game.stage == :over { return story.of_failure(game.lunch) }
-  "Drag a child to another seat, or press two to swap them. Then ring the bell."
+  if game.stage == :arranging { return story.of_morning(game.week, game.sampler.motto) }
+  eater = game.lunch.eater else return story.of_failure(game.lunch)
+  child = game.morning.chairs[eater].child
+  match game.stage {
+    :smiling => "{child.name} gets the {game.lunch.first.menu.pudding.label}, and smiles."
+    :unpicking => "{child.name} may be excused."
+    else => "{child.name} has had pudding. The empty place still {child.habit.words}."
+  }
+}
+
+// The main button does whatever comes next.
+fn next_label() -> Text {
+  if game.is_playing { return "Skip ahead" }
+  if game.is_day_done { "On to {story.day_names[game.week.day()]}" } else { "Ring the bell" }
+}
+
+fn go_on() {
+  if game.is_playing {
+    game.skip_ahead()
+  } else if game.is_day_done {
+    game.lay_table()
+  } else {
+    game.ring()
+  }
 }
 
 pub view Today() {
@@ -19,16 +41,11 @@ pub view Today() {
 
   <section aria-label="Today’s lunch">
     <p class="goal">
-      <b>"{story.day_names[game.week.day()]}. "</b>
+      <b>"{story.day_names[game.morning.day()]}. "</b>
       "The seventh place gives up its {menu.pudding.label}{temptation(menu.pudding)} only when offered the {menu.price.label} sandwich."
     </p>
     <div class="buttons">
-      <button
-        class="primary"
-        on.click={if game.is_playing { game.skip_ahead() } else { game.ring() }}
-      >
-        if game.is_playing { "Skip ahead" } else { "Ring the bell" }
-      </button>
+      <button class="primary" on.click={go_on()}>{next_label()}</button>
     </div>
     <p class="narration" role="status">{narration()}</p>
   </section>
