@@ -34,13 +34,23 @@ pub live lunch = @morning.lunch()
 pub live is_day_done = @stage == :over and @lunch.eater is not none
 pub live is_playing = @stage is not (:arranging | :over)
 
-pub live turns_done: Size = match @stage {
+pub live turns_seen: Size = match @stage {
   :arranging => 0
   :trading(index) => index
   else => @lunch.turns.size
 }
 
-pub live current_turn = if @stage is :trading(index) { @lunch.turns.get(index) } else { none }
+// Once lunch is over, the player can wind the cloth back to the end of any turn.
+var revisited: Size? = none
+
+pub live turns_done: Size = if @revisited is some(index) { index + 1 } else { @turns_seen }
+pub live turn_index: Size? = if @stage is :trading(index) { index } else { @revisited }
+pub live current_turn = if @turn_index is some(index) { @lunch.turns.get(index) } else { none }
+
+pub fn look_back(index: Size) {
+  (@held, @remark) = (none, none)
+  @revisited = if @revisited == index { none } else { index }
+}
 
 pub fn ring() {
   if @is_playing { return }
@@ -108,7 +118,8 @@ pub fn skip_ahead() {
 pub fn lay_table() {
   trade.stop()
   end_lunch.stop()
-  (@stage, @rung, @held, @remark) = (:arranging, none, none, none)
+  @stage = :arranging
+  (@rung, @revisited, @held, @remark) = (none, none, none, none)
 }
 
 pub fn pick(seat: Seat) {

@@ -1,4 +1,5 @@
 .thread { fill: none; stroke-width: 0.8; stroke-linecap: round; }
+.thread.earlier { opacity: 0.55; transition: opacity 0.4s; }
 .shadow { stroke: rgb(62 40 14 / 0.3); translate: 0.15px 0.35px; }
 .twist { stroke: rgb(255 255 255 / 0.4); stroke-width: 0.28; stroke-dasharray: 0.45 0.85; }
 

@@ -27,7 +27,7 @@ view Thread(journey: Journey, turn_index: Size) {
 
   live path = threads.curve_between(journey.from, journey.to, turn_index).first_part(@share).path()
 
-  <g class="thread">
+  <g class="thread" class.earlier={game.turn_index is some(now) and turn_index < now}>
     <path class="shadow" d={@path}/>
     <path class="floss" d={@path} stroke={thread_of(journey.served).color}/>
     <path class="twist" d={@path}/>

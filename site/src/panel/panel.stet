@@ -1,9 +1,13 @@
 // Everything beside the cloth.
+import widgets/tooltips
 import ./today { Today }
+import ./turns { Turns }
 
 pub view Panel() {
   <aside>
     <h1>"Whoever Gets the Pudding"</h1>
     <Today/>
+    <Turns/>
+    <tooltips.Tooltips/>
   </aside>
 }
