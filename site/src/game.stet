@@ -122,6 +122,18 @@ pub fn lay_table() {
   (@rung, @revisited, @held, @remark) = (none, none, none, none)
 }
 
+// The day of the lunch on the cloth, or else of the last one that was served.
+pub live latest_day: Size? = if @rung is none { Size.of(@week.day() - 1) } else { @morning.day() }
+
+pub fn take_back(day: Size) {
+  lay_table()
+  if @week.served.get(day) is some(served) {
+    @remark = "{served.child().name} is sewn back in, and remembers nothing."
+  }
+
+  @week.take_back(day)
+}
+
 pub fn pick(seat: Seat) {
   if @is_day_done { lay_table() }
   if @held is some(first) and first != seat {

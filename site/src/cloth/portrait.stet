@@ -24,9 +24,7 @@ view Unpicking(child: Child, share: F64) {
 
   <path class="unfaded" d={@holes}/>
   <path class="holes" d={@holes}/>
-  if @gone == @order.size {
-    <path class="stain" d={stitches.centers(smile_of(child))}/>
-  }
+  <path class="stain" d={stitches.centers(smile_of(child) + name_of(game.sampler, child))}/>
   <Stitches sewn={emblem_on(child)}/>
   <g class="smiling"><Stitches sewn={@order[@gone..]}/></g>
   if @gone > 0 and @order.get(@gone) is some(next) {

@@ -1,5 +1,6 @@
 // Everything beside the cloth.
 import widgets/tooltips
+import ./calendar { Calendar }
 import ./today { Today }
 import ./turns { Turns }
 
@@ -8,6 +9,7 @@ pub view Panel() {
     <h1>"Whoever Gets the Pudding"</h1>
     <Today/>
     <Turns/>
+    <Calendar/>
     <tooltips.Tooltips/>
   </aside>
 }

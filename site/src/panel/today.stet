@@ -46,6 +46,12 @@ pub view Today() {
     </p>
     <div class="buttons">
       <button class="primary" on.click={go_on()}>{next_label()}</button>
+      <button
+        disabled={game.latest_day is none}
+        on.click={if game.latest_day is some(day) { game.take_back(day) }}
+      >
+        "Take back"
+      </button>
     </div>
     <p class="narration" role="status">{narration()}</p>
   </section>

@@ -6,6 +6,8 @@ import ./table { Menu }
 // A lunch at which someone had pudding, with the chairs as they were when the bell rang.
 pub data Served { chairs: Seating, eater: Seat }
 
+pub fn Served.child(self) -> Child { @chairs[@eater].child }
+
 pub type Week {
   pub readonly menus: [Menu; seat_count],
   pub readonly chairs: Seating,

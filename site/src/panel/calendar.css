@@ -1,0 +1,22 @@
+ol { display: grid; grid-template-columns: repeat(6, 1fr); gap: 0.35rem; margin: 0; padding: 0; list-style: none; }
+li { margin: 0; }
+
+.day {
+  display: grid;
+  grid-template-rows: auto 1fr;
+  gap: 0;
+  place-items: center;
+  width: 100%;
+  height: 3.4rem;
+  padding: 0.2rem 0;
+  border-radius: 3px;
+  line-height: 1;
+  color: var(--ink);
+  background: var(--linen);
+}
+
+small { font-size: 0.8rem; color: inherit; }
+button.day { color: var(--chalk); background: none; border: 1px dotted var(--faded); }
+button.day:hover { background: rgb(241 232 211 / 0.12); }
+.today .day { box-shadow: 0 0 0 1px var(--wall), 0 0 0 3px var(--brass); }
+.patch { width: 2rem; height: auto; }

@@ -1,0 +1,42 @@
+import test_tabs { css, wait }
+import ../helpers {
+  change_seats, motto, narration, open_on_tuesday, open_page, plates, seated, serve,
+}
+
+with test_tabs
+
+test "a lunch can be taken back while it's traded, smiled at, unpicked, sewn or over" {
+  tab = open_page()
+  expect tab.is_disabled("Take back")
+  change_seats(tab, 1, 2)
+  laid = plates(tab)
+  tab.click("Ring the bell")
+  wait(each(500ms, 2s, 6s, 14s, 20s))
+  tab.click("Take back")
+  wait(20s)
+  expect plates(tab) == laid and motto(tab) == "Motto: "
+  expect tab.count(css(".thread, .holes, .calendar button")) == 0
+  expect not tab.is_disabled("Bert, seat 1") and tab.is_visible("Ring the bell")
+}
+
+test "taking back a lunch that fed nobody leaves yesterday's alone, until it's pressed again" {
+  tab = open_on_tuesday()
+  for label in ["Ring the bell", "Skip ahead", "Take back"] { tab.click(label) }
+  expect tab.texts(css(".calendar i")) == ["Bert"]
+  tab.click("Take back")
+  expect narration(tab) == "Bert is sewn back in, and remembers nothing."
+  expect tab.texts(css(".calendar .today small")) == ["Mon"]
+}
+
+test "going back several days asks first, and restores that day's seats" {
+  tab = open_on_tuesday()
+  change_seats(tab, 4, 5)
+  serve(tab)
+  tab.click("Take back Monday")
+  tab.click("Cancel")
+  expect tab.texts(css(".calendar i")) == ["Bert", "Dev"] and motto(tab) == "Motto: Always ask"
+  tab.click("Take back Monday")
+  tab.click("Go back")
+  expect seated(tab) == "Bert Ada Cora Dev Edie Fred"
+  expect tab.count(css(".holes")) == 0
+}
