@@ -1,4 +1,5 @@
 // The table that's being played, and what the player is doing to it.
+import ./rules/advice
 import ./rules/samplers { Sampler }
 import ./rules/seating { Seat }
 import ./rules/week { Week }
@@ -132,6 +133,19 @@ pub fn take_back(day: Size) {
   }
 
   @week.take_back(day)
+}
+
+// A hint picks the child up, so that one more press takes the advice.
+pub fn hint() {
+  step = advice.advise(@week) else return
+  @held = none
+  @remark = match step {
+    :ring => "Everyone is sitting just as they should. Ring the bell."
+    :change_seats(from, to) => {
+      @held = from
+      "Perhaps {@week.chairs[from].child.name} would be more comfortable in seat {to + 1}."
+    }
+  }
 }
 
 pub fn pick(seat: Seat) {

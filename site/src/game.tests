@@ -60,3 +60,30 @@ test "nobody moves during lunch, and a move afterward clears the threads" {
   expect plates(tab)[..3] == ["cheese", "strawberry jam", "sardine"]
   expect tab.count(css(".thread")) == 0
 }
+
+test "a hint names a child and a seat, and then says when to ring" {
+  tab = open_page()
+  tab.click("Hint")
+  expect narration(tab) == "Perhaps Bert would be more comfortable in seat 1."
+  tab.press_in("Ada, seat 1", "enter")
+  expect seated(tab) == "Bert Ada Cora Dev Edie Fred"
+  tab.click("Hint")
+  expect narration(tab) == "Everyone is sitting just as they should. Ring the bell."
+}
+
+test "a whole week empties the table and finishes the motto, and Sunday's bell still rings" {
+  set_time_limit(120s)
+  tab = open_page()
+  for tomorrow in ["Tuesday", "Wednesday", "Thursday", "Friday", "Saturday", "Sunday"] {
+    helpers.follow_hints(tab)
+    helpers.serve(tab)
+    tab.click("On to {tomorrow}")
+  }
+
+  expect tab.count(css(".holes")) == 6 and tab.is_disabled("Hint")
+  expect helpers.motto(tab) == "Motto: Always ask before leaving the table"
+  tab.click("The stitched bell")
+  wait(20s)
+  expect narration(tab) == "It was a very quiet lunch."
+  expect tab.count(css("button.turn")) == 12
+}

@@ -46,3 +46,11 @@ pub fn open_on_tuesday() -> BrowserTab {
 }
 
 pub fn motto(tab: BrowserTab) -> Text? { tab.attribute(css(".motto"), "aria-label") }
+
+pub fn follow_hints(tab: BrowserTab) {
+  for _ in 0..6 {
+    tab.click("Hint")
+    number = narration(tab).cut_text("in seat ").1 else return
+    tab.press_in(css(".seat button[aria-label*='seat {number[..1]}']"), "enter")
+  }
+}

@@ -47,6 +47,12 @@ pub view Today() {
     <div class="buttons">
       <button class="primary" on.click={go_on()}>{next_label()}</button>
       <button
+        disabled={game.is_playing or game.is_day_done or game.week.is_emptied()}
+        on.click={game.hint()}
+      >
+        "Hint"
+      </button>
+      <button
         disabled={game.latest_day is none}
         on.click={if game.latest_day is some(day) { game.take_back(day) }}
       >
