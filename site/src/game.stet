@@ -1,4 +1,5 @@
 // The table that's being played, and what the player is doing to it.
+import ./drawer
 import ./rules/advice
 import ./rules/samplers { Sampler }
 import ./rules/seating { Seat }
@@ -10,8 +11,8 @@ const unpicking_ms = 9000.0
 const sewing_ms = 2200.0
 const longest_frame_ms = 250.0
 
-pub var sampler = Sampler.nursery
-pub var week = Sampler.nursery.monday()
+pub var sampler = drawer.last_opened()
+pub var week = drawer.week_at(drawer.last_opened())
 
 // The child who has been picked up, and is waiting for another to change places with.
 pub var held: Seat? = none
@@ -53,6 +54,25 @@ pub fn look_back(index: Size) {
   @revisited = if @revisited == index { none } else { index }
 }
 
+pub fn open(chosen: Sampler) {
+  if chosen == @sampler { return }
+  lay_table()
+  (@sampler, @week) = (chosen, drawer.week_at(chosen))
+  save()
+}
+
+fn save() { drawer.keep(@sampler, @week) }
+
+task follow_other_tabs {
+  restart on drawer.outside_changes
+
+  saved = drawer.week_at(@sampler)
+  if saved != @week {
+    lay_table()
+    @week = saved
+  }
+}
+
 pub fn ring() {
   if @is_playing { return }
   lay_table()
@@ -72,6 +92,7 @@ action end_lunch() {
   skip if running
 
   if @week.serve() {
+    save()
     await play(:smiling, smile_ms)
     await play(:unpicking, unpicking_ms)
     await play(:sewing, sewing_ms)
@@ -133,6 +154,7 @@ pub fn take_back(day: Size) {
   }
 
   @week.take_back(day)
+  save()
 }
 
 // A hint picks the child up, so that one more press takes the advice.
@@ -165,7 +187,7 @@ pub fn change_seats(a: Seat, b: Seat) {
   @held = none
   if @is_playing or a == b or not may_move(a) or not may_move(b) { return }
   lay_table()
-  _ = @week.swap_seats(a, b)
+  if @week.swap_seats(a, b) { save() }
 }
 
 // If a seat can't be moved, this tells the player why.

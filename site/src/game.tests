@@ -86,4 +86,7 @@ test "a whole week empties the table and finishes the motto, and Sunday's bell s
   wait(20s)
   expect narration(tab) == "It was a very quiet lunch."
   expect tab.count(css("button.turn")) == 12
+  tab.click("Next table")
+  expect seated(tab) == "Gus Hetty Ivo June Kit Lola"
+  expect tab.texts(css("[role=tab] small"))[..2] == ["emptied", "6 left"]
 }

@@ -1,6 +1,7 @@
 // Today's goal, the buttons that run a lunch, and a line about what's happening.
 import ../game
 import ../rules/food { Pudding }
+import ../rules/samplers { Sampler }
 import ../story
 
 fn narration() -> Text {
@@ -21,18 +22,33 @@ fn narration() -> Text {
 }
 
 // The main button does whatever comes next.
-fn next_label() -> Text {
-  if game.is_playing { return "Skip ahead" }
-  if game.is_day_done { "On to {story.day_names[game.week.day()]}" } else { "Ring the bell" }
+type Step = ring | skip | next_day | next_table(Sampler)
+
+fn next_step() -> Step {
+  if game.is_playing { return :skip }
+  if game.is_day_done { return :next_day }
+  if game.week.is_emptied() and Sampler.all.get(Int(game.sampler) + 1) is some(next) {
+    return :next_table(next)
+  }
+
+  :ring
+}
+
+fn Step.label(self) -> Text {
+  match self {
+    :ring => "Ring the bell"
+    :skip => "Skip ahead"
+    :next_day => "On to {story.day_names[game.week.day()]}"
+    :next_table(_) => "Next table"
+  }
 }
 
 fn go_on() {
-  if game.is_playing {
-    game.skip_ahead()
-  } else if game.is_day_done {
-    game.lay_table()
-  } else {
-    game.ring()
+  match next_step() {
+    :ring => game.ring()
+    :skip => game.skip_ahead()
+    :next_day => game.lay_table()
+    :next_table(next) => game.open(next)
   }
 }
 
@@ -45,7 +61,7 @@ pub view Today() {
       "The seventh place gives up its {menu.pudding.label}{temptation(menu.pudding)} only when offered the {menu.price.label} sandwich."
     </p>
     <div class="buttons">
-      <button class="primary" on.click={go_on()}>{next_label()}</button>
+      <button class="primary" on.click={go_on()}>{next_step().label()}</button>
       <button
         disabled={game.is_playing or game.is_day_done or game.week.is_emptied()}
         on.click={game.hint()}

@@ -1,0 +1,28 @@
+// Where the cloths are kept between visits, which is the browser's storage.
+import json { Json }
+import storage
+import ./rules/diary { Diary }
+import ./rules/samplers { Sampler }
+import ./rules/week { Week }
+
+// Samplers are saved by name.
+data Saved { last_opened: Text = "", diaries: Map<Text, Diary> = Map() }
+Saved is Json
+
+// This goes up whenever another tab saves.
+pub var outside_changes = 0
+
+live slot = storage.slot("pudding", Saved {}, on.outside_change: @outside_changes += 1)
+
+pub fn last_opened() -> Sampler { Sampler.from_name(@slot.value.last_opened) else :nursery }
+
+pub fn week_at(sampler: Sampler) -> Week {
+  diary.replayed(sampler.monday(), @slot.value.diaries.get(sampler.name) else [])
+}
+
+pub fn keep(sampler: Sampler, played: Week) {
+  @slot.change(saved => {
+    saved.last_opened = sampler.name
+    saved.diaries[sampler.name] = diary.written(played)
+  })
+}

@@ -1,0 +1,59 @@
+import test_tabs { BrowserTab, css, wait }
+import ./helpers { change_seats, motto, open_on_tuesday, open_page, seated, serve }
+
+with test_tabs
+
+fn choose(tab: BrowserTab, title: Str) { tab.click(css("[role=tab] span", text: title)) }
+
+test "each table keeps its own week, even after a reload" {
+  tab = open_on_tuesday()
+  change_seats(tab, 2, 6)
+  choose(tab, "Attic")
+  tab.reload()
+  expect seated(tab) == "Alma Basil Clem Dot Ezra Flo" and motto(tab) == "Motto: "
+  expect tab.texts(css("[role=tab] small")) == ["5 left", "6 left", "6 left", "6 left", "6 left"]
+  choose(tab, "Nursery")
+  expect seated(tab) == "Bert Fred Cora Dev Edie Ada" and motto(tab) == "Motto: Always"
+  tab.click("Take back")
+  expect seated(tab) == "Bert Ada Cora Dev Edie Fred" and motto(tab) == "Motto: "
+}
+
+test "leaving a table before the pudding arrives unpicks nobody at either" {
+  tab = open_page()
+  change_seats(tab, 1, 2)
+  tab.click("Ring the bell")
+  choose(tab, "Orchard")
+  wait(20s)
+  expect tab.count(css(".thread")) == 0
+  expect tab.texts(css("[role=tab] small")).all(text => text == "6 left")
+}
+
+test "a tab in the middle of lunch follows another that gets there first" {
+  (slow, quick) = (open_page(), open_page())
+  slow.click("Ring the bell")
+  change_seats(quick, 1, 2)
+  serve(quick)
+  wait(20s)
+  expect seated(slow) == "Bert Ada Cora Dev Edie Fred"
+  expect motto(slow) == "Motto: Always" and motto(quick) == "Motto: Always"
+}
+
+test "two tabs that ring for the same pudding unpick one child" {
+  (first, second) = (open_page(), open_page())
+  change_seats(first, 1, 2)
+  wait(1s)
+  first.click("Ring the bell")
+  second.click("Ring the bell")
+  wait(20s)
+  expect first.count(css(".holes")) == 1 and second.count(css(".holes")) == 1
+}
+
+test "the game can be played when its storage is damaged or full" {
+  tab = open_page()
+  tab.store(:local, "pudding", "custard")
+  tab.reload()
+  tab.set_storage_full(true)
+  change_seats(tab, 1, 2)
+  serve(tab)
+  expect motto(tab) == "Motto: Always"
+}
