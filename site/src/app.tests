@@ -42,3 +42,17 @@ test "a child can be dragged onto another, and goes home if dropped anywhere els
   expect seated(tab) == "Dev Bert Cora Ada Edie Fred"
   expect tab.count(css(".carried, .seat [aria-pressed=true]")) == 0
 }
+
+test "Escape puts down a child who is held or being dragged" {
+  tab = open_tab("/")
+  tab.click("Bert, seat 2")
+  tab.press("escape")
+  expect tab.attribute("Bert, seat 2", "aria-pressed") == "false"
+  tab.hover("Ada, seat 1")
+  tab.pointer_down()
+  tab.hover("Dev, seat 4")
+  expect tab.count(css(".carried")) == 1
+  tab.press("escape")
+  tab.pointer_up()
+  expect seated(tab) == "Ada Bert Cora Dev Edie Fred" and tab.count(css(".carried")) == 0
+}

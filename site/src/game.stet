@@ -181,7 +181,7 @@ pub fn pick(seat: Seat) {
   }
 }
 
-pub fn put_down() { @held = none }
+pub fn put_down() { (@held, @remark) = (none, none) }
 
 pub fn change_seats(a: Seat, b: Seat) {
   @held = none

@@ -40,6 +40,14 @@ pub view Seats() {
     @carried = none
   }
 
+  task let_go_on_escape {
+    run while @carried is not none
+
+    await Window.wait_for_key("Escape")
+    @drag.stop()
+    @carried = none
+  }
+
   <div on.touchmove={if @drag.is_lifted { event.prevent_default() }}>
     for seat in @by_height key game.week.chairs[seat].child.name {
       chair = game.week.chairs[seat]

@@ -6,12 +6,18 @@ import ../game
 import ../rules/samplers { Sampler }
 import ../rules/seating { seat_count }
 import ./calendar { Calendar }
+import ./manners { Manners }
 import ./today { Today }
 import ./turns { Turns }
 
 pub view Panel() {
+  var shows_manners = false
+
   <aside>
-    <h1>"Whoever Gets the Pudding"</h1>
+    <header>
+      <h1>"Whoever Gets the Pudding"</h1>
+      <p>"Seat the children so that their swaps deliver it."</p>
+    </header>
     <tabs.Tabs
       id="tables"
       class="tables"
@@ -27,6 +33,10 @@ pub view Panel() {
       <Turns/>
       <Calendar/>
     </tabs.Panel>
+    <footer>
+      <button class="link" on.click={@shows_manners = true}>"How to play"</button>
+    </footer>
+    if @shows_manners { <Manners on.close={@shows_manners = false}/> }
     <tooltips.Tooltips/>
   </aside>
 }

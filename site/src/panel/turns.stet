@@ -5,11 +5,12 @@ import ../game
 import ../rules/lunch { round_count }
 import ../rules/seating { Seat, seat_count }
 import ../story
+import ./manners { small_print }
 
 pub view Turns() {
   <section aria-labelledby="turns">
     <header>
-      <h2 id="turns">"Turns go clockwise, twice round"</h2>
+      <h2 id="turns">"Turns go left (clockwise), twice round"</h2>
       <span aria-hidden="true">"1st"</span>
       <span aria-hidden="true">"2nd"</span>
     </header>
@@ -24,7 +25,9 @@ view Row(seat: Seat) {
 
   <li class.absent={game.unpicked(seat) == 1.0}>
     <span class="ordinal">"{seat + 1}"</span>
-    <span class="who"><b>"{child.name}, {child.age()}, "</b><i>{child.habit.words}</i></span>
+    <span class="who" data-tip={small_print(child.habit)}>
+      <b>"{child.name}, {child.age()}, "</b><i>{child.habit.words}</i>
+    </span>
     for round in 0..round_count { <TurnButton index={round * seat_count + seat}/> }
   </li>
 }
