@@ -56,3 +56,11 @@ test "Escape puts down a child who is held or being dragged" {
   tab.pointer_up()
   expect seated(tab) == "Ada Bert Cora Dev Edie Fred" and tab.count(css(".carried")) == 0
 }
+
+test "the sound stays off once it's turned off" {
+  tab = open_tab("/")
+  expect tab.is_checked("Sound")
+  tab.click("Sound")
+  tab.reload()
+  expect not tab.is_checked("Sound")
+}

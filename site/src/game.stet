@@ -1,5 +1,6 @@
 // The table that's being played, and what the player is doing to it.
 import ./drawer
+import ./music_box
 import ./rules/advice
 import ./rules/samplers { Sampler }
 import ./rules/seating { Seat }
@@ -77,13 +78,17 @@ pub fn ring() {
   if @is_playing { return }
   lay_table()
   @rung = @week
+  music_box.bell()
   trade()
 }
 
 action trade() {
   skip if running
 
-  for index in 0..@lunch.turns.size { await play(:trading(index), turn_ms) }
+  for index in 0..@lunch.turns.size {
+    music_box.trade(@lunch.turns[index])
+    await play(:trading(index), turn_ms)
+  }
 
   end_lunch()
 }
@@ -93,6 +98,7 @@ action end_lunch() {
 
   if @week.serve() {
     save()
+    music_box.lullaby()
     await play(:smiling, smile_ms)
     await play(:unpicking, unpicking_ms)
     await play(:sewing, sewing_ms)

@@ -3,6 +3,7 @@ import widgets/tabs
 import widgets/tooltips
 import ../drawer
 import ../game
+import ../music_box
 import ../rules/samplers { Sampler }
 import ../rules/seating { seat_count }
 import ./calendar { Calendar }
@@ -35,6 +36,15 @@ pub view Panel() {
     </tabs.Panel>
     <footer>
       <button class="link" on.click={@shows_manners = true}>"How to play"</button>
+      <label>
+        <input
+          type="checkbox"
+          role="switch"
+          checked={music_box.is_on}
+          on.change={music_box.set_on(checked)}
+        />
+        "Sound"
+      </label>
     </footer>
     if @shows_manners { <Manners on.close={@shows_manners = false}/> }
     <tooltips.Tooltips/>
