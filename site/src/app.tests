@@ -64,3 +64,13 @@ test "the sound stays off once it's turned off" {
   tab.reload()
   expect not tab.is_checked("Sound")
 }
+
+test "a lunch plays to its end with the sound on" {
+  set_time_limit(120s)
+  tab = open_tab("/")
+  tab.set_frame_rate(4)
+  helpers.change_seats(tab, 1, 2)
+  tab.click("Ring the bell")
+  wait(20s)
+  expect tab.is_visible("On to Tuesday")
+}

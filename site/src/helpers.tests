@@ -25,9 +25,11 @@ pub fn change_seats(tab: BrowserTab, a: Int, b: Int) {
   }
 }
 
+// The page is muted, since the simulated browser has no sound.
 pub fn open_page() -> BrowserTab {
   tab = test_tabs.open_tab("/")
   tab.set_frame_rate(10)
+  if tab.is_checked("Sound") { tab.click("Sound") }
   tab
 }
 
