@@ -15,6 +15,8 @@
   --brass: #e0b04a;
 }
 
+dialog { color: var(--chalk); background: var(--wall); }
+
 .room {
   display: grid;
   grid-template-columns: minmax(0, max(36rem, (100dvh - 2rem) * 196 / 174)) 23rem;
@@ -25,6 +27,16 @@
   padding: 1rem;
   color: var(--chalk);
   background: repeating-linear-gradient(90deg, transparent 0 34px, rgb(255 255 255 / 0.018) 34px 68px) var(--wall);
+}
+
+h1, h2, p { margin: 0; }
+
+button:not(.plain, .primary, .link, [role="tab"]) {
+  color: var(--chalk);
+  background: rgb(241 232 211 / 0.08);
+  border: 1px solid rgb(241 232 211 / 0.3);
+
+  &:enabled:hover { background: rgb(241 232 211 / 0.18); }
 }
 
 /* The cloth is 196 stitches by 174, as in src/art/layout.stet. */
@@ -49,6 +61,16 @@
   will-change: transform;
 }
 
+/* On a large screen, the words grow with the cloth. */
+@media (min-width: 85rem) {
+  :root { font-size: max(100%, min(2.08dvh, 1.2vw)); }
+}
+
 @media (max-width: 60rem) {
   .room { grid-template-columns: minmax(0, 48rem); gap: 0.75rem; align-content: start; padding: 0.4rem; }
+}
+
+/* The food still travels, since that's how a lunch is read. Skip ahead passes over it. */
+@media (prefers-reduced-motion: reduce) {
+  .cloth * { transition: none !important; animation: none !important; }
 }

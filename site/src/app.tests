@@ -74,3 +74,14 @@ test "a lunch plays to its end with the sound on" {
   wait(20s)
   expect tab.is_visible("On to Tuesday")
 }
+
+test "the page fits a phone, and can be played by tapping" {
+  tab = test_tabs.open_blank_tab()
+  tab.add_touch_screen()
+  tab.resize(360, 740)
+  tab.visit("/")
+  tab.tap("Ada, seat 1")
+  tab.tap("Cora, seat 3")
+  expect seated(tab) == "Cora Bert Ada Dev Edie Fred"
+  expect not tab.overflows_horizontally(css("html"))
+}

@@ -6,8 +6,8 @@ pub fn emblem(habit: Habit) -> List<Stitch> { charted(rows_of(habit).replace(" "
 
 table rows_of(habit: Habit) -> Str {
   :takes_jam        => ".nnnnn. ..sss.. .rrrrr. .rwwwr. .rwwwr. .rrrrr. .rrrrr."
-  :passes_crusts    => ".nnnnn. .ncccn. .nnnnn. ....... .kk.... kkkkkkk .kk...."
-  :passes_triangles => "...o... ..ooo.. .ooooo. ....... ....kk. kkkkkkk ....kk."
+  :passes_crusts    => ".nnnnn. .ncccn. .nnnnn. ....... .k..... kkkkkkk .k....."
+  :passes_triangles => "...o... ..ooo.. .ooooo. ....... .....k. kkkkkkk .....k."
   :trades_smaller   => "bb..... bb..... bb..... bb..... bb..rr. bb..rr. kkkkkkk"
   :trades_bigger    => "....rr. ....rr. ....rr. ....rr. bb..rr. bb..rr. kkkkkkk"
   :swaps_across     => "....t.. tttttt. ....t.. ....... ..t.... .tttttt ..t...."

@@ -1,4 +1,10 @@
 .stitches { fill: none; stroke-width: 0.43; stroke-linecap: round; }
+
+/* Crosses this small would wash out. */
+@media (max-width: 32rem) {
+  .stitches { stroke-width: 0.6; }
+}
+
 .shadow { stroke: rgb(62 40 14 / 0.34); stroke-width: 0.46; translate: 0.07px 0.13px; }
 .shade { stroke: rgb(40 20 0 / 0.15); }
 .sheen { stroke: rgb(255 255 255 / 0.26); stroke-width: 0.13; translate: -0.06px -0.06px; }

@@ -26,4 +26,9 @@
 
 .price b { display: block; color: #87222f; }
 .price.sandwich { justify-content: start; text-align: left; }
-.price.sandwich span { width: min-content; min-width: calc(12 * var(--stitch)); }
+.price.sandwich span { width: min-content; min-width: 3.6em; }
+
+@media (max-width: 32rem) {
+  .filling { display: none; }
+  .price { font-size: calc(4 * var(--stitch)); line-height: 1; }
+}

@@ -41,3 +41,9 @@ button:focus-visible { outline: 2px solid #2f62a3; }
 button[aria-pressed="true"], .target button { outline-color: #87222f; background: rgb(255 253 245 / 0.4); }
 .carried button { outline: none; cursor: grabbing; rotate: -4deg; filter: drop-shadow(0 0.4rem 0.25rem rgb(40 20 0 / 0.4)); }
 .absent button:enabled { cursor: not-allowed; }
+
+/* On a phone, the list of turns has the ages. */
+@media (max-width: 32rem) {
+  .age { display: none; }
+  .habit { font-size: calc(4.5 * var(--stitch)); line-height: 0.92; }
+}

@@ -1,4 +1,4 @@
-.manners { width: min(44rem, 94vw); max-width: none; line-height: 1.35; color: var(--chalk); background: var(--wall); }
+.manners { width: min(44rem, 94vw); max-width: none; line-height: 1.35; }
 header { display: flex; align-items: center; justify-content: space-between; }
 h2 { font-size: 1.6rem; font-style: italic; font-weight: normal; }
 b { color: var(--brass); }

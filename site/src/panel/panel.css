@@ -7,6 +7,9 @@ footer { display: flex; justify-content: space-between; align-items: center; }
 .tables :global([role="tab"]) { flex: auto; display: grid; gap: 0; height: auto; padding: 0.2rem 0.15rem 0.35rem; font-size: 0.95rem; line-height: 1.15; }
 .tables small { font-size: 0.8rem; font-style: italic; font-weight: normal; color: var(--faded); }
 
+/* In one column, the title and the tables go above the cloth, which leaves the bell just below it. */
 @media (max-width: 60rem) {
-  aside { padding: 0 0.4rem 1rem; }
+  aside { display: contents; }
+  header, .tables { order: -1; text-align: center; }
+  .table, footer { padding: 0 0.4rem; }
 }

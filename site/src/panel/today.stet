@@ -58,7 +58,11 @@ pub view Today() {
   <section aria-label="Today’s lunch">
     <p class="goal">
       <b>"{story.day_names[game.morning.day()]}. "</b>
-      "The seventh place gives up its {menu.pudding.label}{temptation(menu.pudding)} only when offered the {menu.price.label} sandwich."
+      if game.morning.is_emptied() {
+        "There is nobody left to seat. Lunch has been laid all the same, and the bell on the cloth still rings."
+      } else {
+        "The seventh place gives up its {menu.pudding.label}{temptation(menu.pudding)} only when offered the {menu.price.label} sandwich."
+      }
     </p>
     <div class="buttons">
       <button class="primary" on.click={go_on()}>{next_step().label()}</button>

@@ -6,7 +6,7 @@ h2 { flex: 1; font: inherit; letter-spacing: 0; }
 ol { margin: 0; padding: 0; }
 li { margin: 0; padding: 0.15rem 0; border-top: 1px dashed rgb(241 232 211 / 0.16); line-height: 1.1; }
 .ordinal { width: 1rem; font-weight: bold; color: var(--brass); }
-.who { flex: 1; }
+.who { flex: 1; font-size: 0.95rem; }
 .absent .who { color: var(--faded); }
 .absent b { font-weight: normal; text-decoration: line-through; }
 
@@ -21,6 +21,6 @@ li { margin: 0; padding: 0.15rem 0; border-top: 1px dashed rgb(241 232 211 / 0.1
 }
 
 button.turn { background: var(--linen); opacity: 1; }
-button.idle { opacity: 0.45; }
+button.idle { opacity: 0.55; }
 .turn.current { outline: 2px solid var(--brass); outline-offset: 1px; }
 .patch { width: 1.8rem; height: auto; }

@@ -26,7 +26,7 @@ view Row(seat: Seat) {
   <li class.absent={game.unpicked(seat) == 1.0}>
     <span class="ordinal">"{seat + 1}"</span>
     <span class="who" data-tip={small_print(child.habit)}>
-      <b>"{child.name}, {child.age()}, "</b><i>{child.habit.words}</i>
+      <b>{child.name}</b>", {child.age()}, "<i>{child.habit.words}</i>
     </span>
     for round in 0..round_count { <TurnButton index={round * seat_count + seat}/> }
   </li>
