@@ -19,7 +19,7 @@ dialog { color: var(--chalk); background: var(--wall); }
 
 .room {
   display: grid;
-  grid-template-columns: minmax(0, max(36rem, (100dvh - 2rem) * 196 / 174)) 23rem;
+  grid-template-columns: minmax(0, max(36rem, (100dvh - 2rem) * 196 / 174)) 24.5rem;
   gap: 1.5rem;
   place-content: center;
   align-items: start;

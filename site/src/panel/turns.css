@@ -21,6 +21,7 @@ li { margin: 0; padding: 0.15rem 0; border-top: 1px dashed rgb(241 232 211 / 0.1
 }
 
 button.turn { background: var(--linen); opacity: 1; }
+.turn.brought { border-radius: 0.75rem; background: #cfdbe2; }
 button.idle { opacity: 0.55; }
 .turn.current { outline: 2px solid var(--brass); outline-offset: 1px; }
 .patch { width: 1.8rem; height: auto; }

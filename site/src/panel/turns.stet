@@ -1,4 +1,4 @@
-// The order of turns, with what each seat is holding after each of its turns.
+// The order of turns, with what each seat holds at the start and after each of its turns.
 import ../art/dishes { dish }
 import ../cloth/needlework { Patch }
 import ../game
@@ -11,6 +11,7 @@ pub view Turns() {
   <section aria-labelledby="turns">
     <header>
       <h2 id="turns">"Turns go left (clockwise), twice round"</h2>
+      <span aria-hidden="true">"start"</span>
       <span aria-hidden="true">"1st"</span>
       <span aria-hidden="true">"2nd"</span>
     </header>
@@ -22,11 +23,20 @@ pub view Turns() {
 
 view Row(seat: Seat) {
   child = game.week.chairs[seat].child
+  brought = game.lunch.first.plates[seat]
 
   <li class.absent={game.unpicked(seat) == 1.0}>
     <span class="ordinal">"{seat + 1}"</span>
     <span class="who" data-tip={small_print(child.habit)}>
       <b>{child.name}</b>", {child.age()}, "<i>{child.habit.words}</i>
+    </span>
+    <span
+      class="turn brought"
+      role="img"
+      aria-label="brings {brought.label()}"
+      data-tip={brought.label()}
+    >
+      <Patch class="patch" sewn={dish(brought)}/>
     </span>
     for round in 0..round_count { <TurnButton index={round * seat_count + seat}/> }
   </li>

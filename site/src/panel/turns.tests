@@ -39,3 +39,11 @@ test "pressing a turn winds the cloth back to it, and pressing it again returns 
   tab.click("Turn 3")
   expect tab.count(css(".thread")) == 18
 }
+
+test "after lunch, the list still shows what each seat began with" {
+  tab = open_page()
+  tab.click("Ring the bell")
+  tab.click("Skip ahead")
+  expect plates(tab)[0] == "cress"
+  expect tab.attribute(css(".turns li:first-child .brought"), "aria-label") == "brings sardine"
+}
