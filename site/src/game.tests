@@ -90,3 +90,10 @@ test "a whole week empties the table and finishes the motto, and Sunday's bell s
   expect seated(tab) == "Gus Hetty Ivo June Kit Lola"
   expect tab.texts(css("[role=tab] small"))[..2] == ["emptied", "6 left"]
 }
+
+test "pressing things at random never breaks the page" {
+  set_time_limit(120s)
+  tab = helpers.open_on_tuesday()
+  tab.run_random_steps(80)
+  expect tab.count(css(".dish")) == 7 and tab.count(css(".seat")) == 6
+}

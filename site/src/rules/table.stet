@@ -82,6 +82,10 @@ pub fn Table.take_turn(edit self, seat: Seat) -> Outcome {
   claim is_permutation(@plates, old @plates)
   claim @chairs == old @chairs and @menu == old @menu
 
+  // Whatever the habits say, the seventh place parts with its plate for nothing but its price.
+  claim @plates[seventh_place] == (old @plates)[seventh_place]
+    or @plates[seventh_place] == :sandwich(@menu.price)
+
   other = @offer(seat) else return :kept
   if other == seventh_place and @plates[seat] != :sandwich(@menu.price) { return :refused }
   @plates.swap(seat, other)

@@ -106,3 +106,16 @@ pub fn Week.take_back(edit self, day: Size) {
   @chairs = @served[day].chairs
   @served.truncate(day)
 }
+
+// Taking a lunch back undoes it exactly, along with the change of seats and the lunch that followed
+// it.
+pub fn can_be_taken_back(before: Week, a: Seat, b: Seat) -> Bool {
+  claim result
+
+  var after = copy before
+  if not after.serve() { return after == before }
+  _ = after.swap_seats(a, b)
+  _ = after.serve()
+  after.take_back(before.day())
+  after == before
+}
