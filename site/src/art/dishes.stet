@@ -173,3 +173,9 @@ fn pudding_chart(pudding: Pudding) -> Str {
 
 expect Sandwich.all.all(sandwich => stitches.width_of(dish(:sandwich(sandwich))) == dish_width)
 expect Pudding.all.all(pudding => dish(:pudding(pudding)).last()?.y == dish_height - 1)
+
+test "no two foods at a lunch pull the same color of thread" {
+  threads =
+    Sandwich.all.map(sandwich => thread_of(:sandwich(sandwich))) + [thread_of(:pudding(:pie))]
+  expect Set.of(threads).size == 7
+}

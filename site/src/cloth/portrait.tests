@@ -45,3 +45,11 @@ test "an empty place can't be dragged, or dropped on" {
   tab.drag("Fred, seat 6", "Bert, seat 1, unpicked")
   expect seated(tab) == "Bert Ada Cora Dev Edie Fred"
 }
+
+test "the habit stays sewn when the child has gone" {
+  tab = open_on_tuesday()
+
+  // Bert's habit has an orange triangle, and his dress was the color of wine.
+  expect tab.count(css(".seat.absent [stroke='#e2711d']")) > 0
+  expect tab.count(css(".seat.absent [stroke='#87222f']")) == 0
+}
