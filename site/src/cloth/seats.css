@@ -10,7 +10,7 @@
 .age {
   position: absolute;
   top: calc(29 * var(--stitch));
-  left: calc(26 * var(--stitch));
+  left: calc(27.8 * var(--stitch));
   font: italic calc(2.9 * var(--stitch)) / 1.2 var(--font-sans);
   color: #6a5238;
   white-space: nowrap;
