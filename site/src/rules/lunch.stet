@@ -1,5 +1,5 @@
 // One lunch, from the bell to the pudding. It's worked out whole, and the page then plays it back.
-import ./seating { Seat, Seating, seat_count }
+import ./seating { Seat, Seating, seat_count, seventh_place }
 import ./table { Menu, Outcome, Table, are_traded }
 
 pub const round_count = 2
@@ -33,6 +33,10 @@ pub fn ring_bell(chairs: Seating, menu: Menu) -> Lunch {
 
   claim 1 <= result.turns.size <= most_turns
 
+  // Nobody has the pudding for nothing.
+  claim if result.eater is not none { result.last.plates[seventh_place] == :sandwich(menu.price) }
+  claim never panics
+
   first = Table.laid(chairs, menu)
   var now = copy first, turns = List<Turn>()
   while turns.size < most_turns and now.eater() is none {
@@ -60,6 +64,7 @@ pub spec fn follows_habit(turn: Turn) -> Bool {
   are_traded(turn.before.plates, turn.after.plates, turn.seat, turn.outcome)
     and turn.after.chairs == turn.before.chairs
     and turn.after.menu == turn.before.menu
+    and (turn.outcome == :refused) == turn.before.refuses(turn.seat)
     and every other: seating.Place {
       (turn.outcome == :swapped(other)) == turn.before.allows(turn.seat, other)
     }

@@ -59,4 +59,13 @@ test "each day has one of each sandwich, and each table one child of each height
   }
 }
 
+test "each day has a new pudding, a new price and a new handing out of sandwiches" {
+  menus = each(Sampler.all).monday().menus
+  for day in 1..seat_count {
+    (today, yesterday) = (menus[day], menus[day - 1])
+    expect today.pudding != yesterday.pudding and today.price != yesterday.price
+    expect today.packed != yesterday.packed
+  }
+}
+
 expect Sampler.all.all(sampler => sampler.motto.split(' ').list().size == seat_count)

@@ -33,6 +33,14 @@ pub fn Table.laid(chairs: Seating, menu: Menu) -> Table {
 // The rule of swapping, as the page explains it. It's kept apart from the code below, which is
 // proved to agree with it.
 pub spec fn Table.allows(self, seat: Seat, other: Place) -> Bool {
+  @is_offered(seat, other) and (other != seventh_place or @plates[seat] == :sandwich(@menu.price))
+}
+
+pub spec fn Table.refuses(self, seat: Seat) -> Bool {
+  @is_offered(seat, seventh_place) and @plates[seat] != :sandwich(@menu.price)
+}
+
+spec fn Table.is_offered(self, seat: Seat, other: Place) -> Bool {
   held = @plates[seat]
   child = @chairs[seat].child
   habit = if child.habit == :copies and seat > 0 {
@@ -41,7 +49,7 @@ pub spec fn Table.allows(self, seat: Seat, other: Place) -> Bool {
     child.habit
   }
 
-  is_offered = match habit {
+  match habit {
     :passes_crusts => held.shape() == :crusted and steps_left(seat, other) == 1
     :passes_triangles => held.shape() == :triangle and steps_left(other, seat) == 1
     :pushes_smelly => held.is_smelly() and steps_left(other, seat) == 2
@@ -51,8 +59,6 @@ pub spec fn Table.allows(self, seat: Seat, other: Place) -> Bool {
       if @would_do(habit, seat, rival) { steps_left(seat, other) <= steps_left(seat, rival) }
     }
   }
-
-  is_offered and (other != seventh_place or held == :sandwich(@menu.price))
 }
 
 spec fn steps_left(from: Place, to: Place) -> Int {
@@ -78,6 +84,7 @@ pub fn Table.take_turn(edit self, seat: Seat) -> Outcome {
     (result == :swapped(other)) == (old self).allows(seat, other)
   }
 
+  claim (result == :refused) == (old self).refuses(seat)
   claim are_traded(old @plates, @plates, seat, result)
   claim is_permutation(@plates, old @plates)
   claim @chairs == old @chairs and @menu == old @menu

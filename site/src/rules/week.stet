@@ -16,10 +16,34 @@ pub type Week {
   // There's one absence for each pudding.
   claim absences(@chairs) == @served.size
   claim every day in 0..@served.size { absences(@served[day].chairs) == day }
+  // Each pudding was won, by that day's seating and with that day's menu.
+  claim every day in 0..@served.size {
+    ring_bell(@served[day].chairs, @menus[day]).eater == @served[day].eater
+  }
+  // Whoever won it is missing from that very seat, at each later lunch and now.
+  claim every day in 0..@served.size {
+    @served[day].is_missed_at(@chairs)
+      and every later in day + 1..@served.size { @served[day].is_missed_at(@served[later].chairs) }
+  }
+  // No move loses a child, doubles one or changes a habit.
+  claim every day in 0..@served.size { are_same_children(@served[day].chairs, @chairs) }
+  claim every method {
+    are_same_children((old self).chairs, @chairs) and @menus == (old self).menus
+  }
   // An unpicked child's seat never moves again, unless their lunch is taken back.
   claim every method except [take_back] { keeps_absences((old self).chairs, @chairs) }
 
 spec fn absences(chairs: Seating) -> Int { chairs.count(chair => chair.is_absent) }
+
+spec fn Served.is_missed_at(self, chairs: Seating) -> Bool {
+  chairs[@eater].is_absent and chairs[@eater].child == @chairs[@eater].child
+}
+
+spec fn are_same_children(before: Seating, after: Seating) -> Bool {
+  every child: Child {
+    before.count(chair => chair.child == child) == after.count(chair => chair.child == child)
+  }
+}
 
 pub spec fn keeps_absences(before: Seating, after: Seating) -> Bool {
   every seat: Seat {
@@ -29,6 +53,7 @@ pub spec fn keeps_absences(before: Seating, after: Seating) -> Bool {
 
 pub fn Week.new(children: [Child; seat_count], menus: [Menu; seat_count]) -> Week {
   claim every seat: Seat { result.chairs[seat] == Chair { child: children[seat] } }
+  claim result.menus == menus
 
   var chairs: Seating = [Chair { child: children[0] }; seat_count]
   for seat in 0..seat_count { chairs[seat] = Chair { child: children[seat] } }
@@ -49,7 +74,11 @@ pub fn Week.is_emptied(self) -> Bool {
 pub fn Week.menu_on(self, day: Size) -> Menu { @menus[min(day, seat_count - 1)] }
 
 // What would happen if the bell rang now.
-pub fn Week.lunch(self) -> Lunch { ring_bell(@chairs, @menu_on(@day())) }
+pub fn Week.lunch(self) -> Lunch {
+  claim if @served.size < seat_count { result == ring_bell(@chairs, @menus[@served.size]) }
+
+  ring_bell(@chairs, @menu_on(@day()))
+}
 
 // Two children change places. Returns false if either has been unpicked.
 pub fn Week.swap_seats(edit self, a: Seat, b: Seat) -> Bool {
