@@ -4,7 +4,7 @@ import ./music_box
 import ./rules/advice
 import ./rules/samplers { Sampler }
 import ./rules/seating { Seat }
-import ./rules/week { Week }
+import ./rules/sitting { Sitting }
 
 const turn_ms = 1400.0
 const smile_ms = 2000.0
@@ -13,7 +13,11 @@ const sewing_ms = 2200.0
 const longest_frame_ms = 250.0
 
 pub var sampler = drawer.last_opened()
-pub var week = drawer.week_at(drawer.last_opened())
+var played = Sitting(drawer.week_at(drawer.last_opened()))
+
+pub live week = @played.week
+pub live morning = @played.morning
+pub live stage = @played.stage
 
 // The child who has been picked up, and is waiting for another to change places with.
 pub var held: Seat? = none
@@ -21,21 +25,12 @@ pub var held: Seat? = none
 // An answer to what the player just tried. It stays until their next move.
 pub var remark: Text? = none
 
-// How far the showing of a lunch has got. `trading` has the index of the turn that's being taken.
-pub type Stage = arranging | trading(Size) | smiling | unpicking | sewing | over
-
-pub var stage = Stage.arranging
-
 // How much of the stage has gone by, from 0 to 1.
 pub var progress = 0.0
 
-// The week as it was when the bell rang. The cloth goes on showing that day until the next is laid.
-var rung: Week? = none
-
-pub live morning = @rung else @week
 pub live lunch = @morning.lunch()
 pub live is_day_done = @stage == :over and @lunch.eater is not none
-pub live is_playing = @stage is not (:arranging | :over)
+pub live is_playing = @stage.is_playing()
 
 pub live turns_seen: Size = match @stage {
   :arranging => 0
@@ -57,8 +52,8 @@ pub fn look_back(index: Size) {
 
 pub fn open(chosen: Sampler) {
   if chosen == @sampler { return }
-  lay_table()
-  (@sampler, @week) = (chosen, drawer.week_at(chosen))
+  clear_cloth()
+  (@sampler, @played) = (chosen, Sitting(drawer.week_at(chosen)))
   save()
 }
 
@@ -69,42 +64,40 @@ task follow_other_tabs {
 
   saved = drawer.week_at(@sampler)
   if saved != @week {
-    lay_table()
-    @week = saved
+    clear_cloth()
+    @played = Sitting(saved)
   }
 }
 
 pub fn ring() {
-  if @is_playing { return }
-  lay_table()
-  @rung = @week
+  if not @played.ring() { return }
+  clear_cloth()
   music_box.bell()
-  trade()
+  show_lunch()
 }
 
-action trade() {
-  skip if running
+// Plays the rest of lunch, from whatever stage it's at.
+action show_lunch() {
+  restart if running
 
-  for index in 0..@lunch.turns.size {
-    music_box.trade(@lunch.turns[index])
-    await play(:trading(index), turn_ms)
+  loop {
+    match @stage {
+      :trading(index) => {
+        music_box.trade(@lunch.turns[index])
+        await play(turn_ms)
+      }
+      :smiling => {
+        save()
+        music_box.lullaby()
+        await play(smile_ms)
+      }
+      :unpicking => await play(unpicking_ms)
+      :sewing => await play(sewing_ms)
+      :arranging | :over => return
+    }
+
+    @played.go_on()
   }
-
-  end_lunch()
-}
-
-action end_lunch() {
-  skip if running
-
-  if @week.serve() {
-    save()
-    music_box.lullaby()
-    await play(:smiling, smile_ms)
-    await play(:unpicking, unpicking_ms)
-    await play(:sewing, sewing_ms)
-  }
-
-  @stage = :over
 }
 
 // How much of a seat's child has been unpicked, or none if they haven't had pudding.
@@ -120,8 +113,8 @@ pub fn unpicked(seat: Seat) -> F64? {
   }
 }
 
-fn play(next: Stage, milliseconds: F64) {
-  (@stage, @progress) = (next, 0.0)
+fn play(milliseconds: F64) {
+  @progress = 0.0
   var last_frame = await Window.next_frame()
   while @progress < 1.0 {
     now = await Window.next_frame()
@@ -133,33 +126,35 @@ fn play(next: Stage, milliseconds: F64) {
 }
 
 pub fn skip_ahead() {
-  if @stage is :trading(_) {
-    trade.stop()
-    end_lunch()
-  } else if @is_playing {
-    end_lunch.stop()
-    @stage = :over
-  }
+  @played.skip_ahead()
+  show_lunch()
 }
 
-// Stops showing a lunch, and lays today's afresh.
 pub fn lay_table() {
-  trade.stop()
-  end_lunch.stop()
-  @stage = :arranging
-  (@rung, @revisited, @held, @remark) = (none, none, none, none)
+  if @is_playing { return }
+  clear_cloth()
+  @played.lay_table()
+}
+
+fn clear_cloth() {
+  show_lunch.stop()
+  (@revisited, @held, @remark) = (none, none, none)
 }
 
 // The day of the lunch on the cloth, or else of the last one that was served.
-pub live latest_day: Size? = if @rung is none { Size.of(@week.day() - 1) } else { @morning.day() }
+pub live latest_day: Size? = if @stage == :arranging {
+  Size.of(@week.day() - 1)
+} else {
+  @morning.day()
+}
 
 pub fn take_back(day: Size) {
-  lay_table()
+  clear_cloth()
   if @week.served.get(day) is some(served) {
     @remark = "{served.child().name} is sewn back in, and remembers nothing."
   }
 
-  @week.take_back(day)
+  @played.take_back(day)
   save()
 }
 
@@ -192,8 +187,8 @@ pub fn put_down() { (@held, @remark) = (none, none) }
 pub fn change_seats(a: Seat, b: Seat) {
   @held = none
   if @is_playing or a == b or not may_move(a) or not may_move(b) { return }
-  lay_table()
-  if @week.swap_seats(a, b) { save() }
+  clear_cloth()
+  if @played.change_seats(a, b) { save() }
 }
 
 // If a seat can't be moved, this tells the player why.
