@@ -1,6 +1,12 @@
 import ./cloth/cloth { Cloth }
+import ./drawer
 import ./game
 import ./panel/panel { Panel }
+import ./rules/sitting { Sitting }
+
+// Nothing rings the bell or saves a week behind the game's back.
+claim never uses Sitting.ring except [game.ring]
+claim never uses drawer.keep except [game.save]
 
 view Page() {
   <main class="room dark" on.keydown.escape={game.put_down()}>

@@ -18,6 +18,34 @@ test "each table keeps its own week, even after a reload" {
   expect seated(tab) == "Bert Ada Cora Dev Edie Fred" and motto(tab) == "Motto: "
 }
 
+test "a pudding is saved when it's smiled at, and not before" {
+  tab = open_page()
+  change_seats(tab, 1, 2)
+  tab.click("Ring the bell")
+  tab.reload()
+  expect seated(tab) == "Bert Ada Cora Dev Edie Fred" and motto(tab) == "Motto: "
+  tab.click("Ring the bell")
+  if each(true, false) { tab.click("Skip ahead") } else { wait(2s) }
+  tab.reload()
+  expect tab.count(css(".holes")) == 1 and motto(tab) == "Motto: Always"
+}
+
+test "a lunch that was taken back stays taken back after a reload" {
+  tab = open_on_tuesday()
+  tab.click("Take back")
+  tab.reload()
+  expect tab.count(css(".holes")) == 0 and motto(tab) == "Motto: "
+}
+
+test "a saved entry that names one child six times is ignored, and other tables still open" {
+  tab = open_page()
+  tab.store(:local, "pudding", `{"diaries":{"nursery":[[1,1,1,1,1,1]],"attic":[[5,4,3,2,1,0]]}}`)
+  tab.reload()
+  expect seated(tab) == "Ada Bert Cora Dev Edie Fred"
+  choose(tab, "Attic")
+  expect seated(tab) == "Flo Ezra Dot Clem Basil Alma"
+}
+
 test "leaving a table before the pudding arrives unpicks nobody at either" {
   tab = open_page()
   change_seats(tab, 1, 2)

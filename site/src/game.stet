@@ -45,6 +45,12 @@ pub live turns_done: Size = if @revisited is some(index) { index + 1 } else { @t
 pub live turn_index: Size? = if @stage is :trading(index) { index } else { @revisited }
 pub live current_turn = if @turn_index is some(index) { @lunch.turns.get(index) } else { none }
 
+// The rules about `played` are proved, on its type. These tie the other vars to it.
+tested claim @lunch == @played.morning.lunch()
+tested claim @week.menus == @sampler.monday().menus
+tested claim if @held is some(seat) { not @is_playing and not @week.chairs[seat].is_absent }
+tested claim if @revisited is some(index) { @stage == :over and index < @lunch.turns.size }
+
 pub fn look_back(index: Size) {
   (@held, @remark) = (none, none)
   @revisited = if @revisited == index { none } else { index }

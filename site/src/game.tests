@@ -61,6 +61,34 @@ test "nobody moves during lunch, and a move afterward clears the threads" {
   expect tab.count(css(".thread")) == 0
 }
 
+test "a child who is held when the bell rings is put down" {
+  tab = open_page()
+  tab.press_in("Ada, seat 1", "enter")
+  tab.click("Ring the bell")
+  expect tab.is_disabled("Hint") and tab.is_disabled("The stitched bell")
+  tab.click("Skip ahead")
+  tab.press_in("Dev, seat 4", "enter")
+  expect seated(tab) == "Ada Bert Cora Dev Edie Fred"
+}
+
+test "a child who is being dragged when the bell rings goes home, and lunch goes on" {
+  tab = open_page()
+  tab.hover("Ada, seat 1")
+  tab.pointer_down()
+  tab.hover("Dev, seat 4")
+  tab.press_in("Ring the bell", "enter")
+  expect tab.count(css(".carried")) == 1
+  tab.pointer_up()
+  expect seated(tab) == "Ada Bert Cora Dev Edie Fred" and tab.count(css(".carried")) == 0
+  expect becomes_true(2s, () => narration(tab) == monday[1])
+}
+
+test "ringing again after looking back plays the same lunch from its start" {
+  tab = open_page()
+  for label in ["Ring the bell", "Skip ahead", "Turn 9", "Ring the bell"] { tab.click(label) }
+  expect narration(tab) == monday[0] and plates(tab)[..2] == ["sardine", "strawberry jam"]
+}
+
 test "a hint names a child and a seat, and then says when to ring" {
   tab = open_page()
   tab.click("Hint")
