@@ -1,5 +1,6 @@
 import test_tabs { css }
 import ../helpers { open_page }
+import ../reader { read_pinafore, read_small_print }
 import ../rules/food { Food, Pudding, Sandwich }
 
 test "the rules explain each habit at the table" with test_tabs {
@@ -23,4 +24,11 @@ test "the small print names just the foods that a habit passes on" {
     expect small_print(:passes_triangles).contains(name) == (served.shape() == :triangle)
     expect small_print(:pushes_smelly).contains(name) == served.is_smelly()
   }
+}
+
+// story.tests compares the pinafore's reading with what the habit does.
+test "the small print means the same as the words on the pinafore" {
+  habit = each(Habit.all)
+  expect read_pinafore(habit.words) is not none
+  expect read_small_print(small_print(habit)) == read_pinafore(habit.words)
 }
