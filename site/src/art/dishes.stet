@@ -110,11 +110,11 @@ fn pudding_chart(pudding: Pudding) -> Str {
   match pudding {
     :blancmange => """
       .....rr.....
-      ....wwww....
-      ...pppppp...
-      ...pwpppp...
+      ...wwwwww...
       ..pppppppp..
-      ..pwppwppp..
+      .pppppppppp.
+      .ppwppwpppp.
+      .ppwppwpppp.
       .ppwppwpppp.
       .pppppppppp.
       """
