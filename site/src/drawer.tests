@@ -1,9 +1,7 @@
-import test_tabs { BrowserTab, css, wait }
-import ./helpers { change_seats, motto, open_on_tuesday, open_page, seated, serve }
+import test_tabs { css, wait }
+import ./helpers { change_seats, choose, motto, open_on_tuesday, open_page, seated, serve }
 
 with test_tabs
-
-fn choose(tab: BrowserTab, title: Str) { tab.click(css("[role=tab] span", text: title)) }
 
 test "each table keeps its own week, even after a reload" {
   tab = open_on_tuesday()

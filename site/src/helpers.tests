@@ -1,4 +1,6 @@
 import test_tabs { BrowserTab, css }
+import ./reader { Scene, Sitter }
+import ./rules/samplers { Sampler }
 
 // The children on the cloth, clockwise from the first seat.
 pub fn seated(tab: BrowserTab) -> Text {
@@ -16,6 +18,26 @@ pub fn plates(tab: BrowserTab) -> List<Text> {
   List.filled_by(7, place => tab.texts(css(".dish[data-place='{place + 1}']")).join("+"))
 }
 
+// All that a player can read off the cloth, before the bell.
+pub fn scene_on(tab: BrowserTab) -> Scene {
+  laid = plates(tab)
+  var sitters = List<Sitter>()
+  for seat, name in seated(tab).split(' ').list() {
+    child = ".seat button[aria-label*='seat {seat + 1}']"
+    age = tab.texts(css("{child} .age"))[0].replace("aged ", "")
+    sitters.push(Sitter {
+      name,
+      age: age.to_int() else panic("that isn't an age"),
+      words: tab.texts(css("{child} .habit"))[0],
+      is_unpicked: tab.count(css("{child} .holes")) == 1,
+      brought: laid[seat],
+    })
+  }
+
+  sign = tab.texts(css(".price b"))
+  Scene { sitters, plates: laid, pudding: sign[0], price: sign[1] }
+}
+
 pub fn narration(tab: BrowserTab) -> Text { tab.texts(css(".narration")).join("") }
 
 // The seats have the page's numbers. Keys work in the simulated browser, which is the quicker one.
@@ -30,6 +52,14 @@ pub fn open_page() -> BrowserTab {
   tab = test_tabs.open_tab("/")
   tab.set_frame_rate(10)
   if tab.is_checked("Sound") { tab.click("Sound") }
+  tab
+}
+
+pub fn choose(tab: BrowserTab, title: Str) { tab.click(css("[role=tab] span", text: title)) }
+
+pub fn open_at(sampler: Sampler) -> BrowserTab {
+  tab = open_page()
+  choose(tab, sampler.title)
   tab
 }
 

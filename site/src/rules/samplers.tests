@@ -68,4 +68,9 @@ test "each day has a new pudding, a new price and a new handing out of sandwiche
   }
 }
 
+test "every habit is at some table, so the page's tests meet them all" {
+  habit = each(seating.Habit.all)
+  expect Sampler.all.any(sampler => children_of(sampler).any(child => child.habit == habit))
+}
+
 expect Sampler.all.all(sampler => sampler.motto.split(' ').list().size == seat_count)
