@@ -1,4 +1,5 @@
 import test_tabs { BrowserTab, css }
+import ./art/stitches { Floss, Stitch, rising_strokes }
 import ./reader { Scene, Sitter }
 import ./rules/samplers { Sampler }
 
@@ -36,6 +37,14 @@ pub fn scene_on(tab: BrowserTab) -> Scene {
 
   sign = tab.texts(css(".price b"))
   Scene { sitters, plates: laid, pudding: sign[0], price: sign[1] }
+}
+
+// Whether the element has a piece of stitching that's just `sewn`, in its colors.
+pub fn draws(tab: BrowserTab, selector: Str, sewn: [Stitch]) -> Bool {
+  tab.count(css("{selector} .sheen[d='{rising_strokes(sewn)}']")) == 1 and Floss.all.all(floss => {
+    strokes = rising_strokes(sewn.filter(stitch => stitch.floss == floss))
+    strokes == "" or tab.count(css("{selector} [stroke='{floss.color}'][d='{strokes}']")) == 1
+  })
 }
 
 pub fn narration(tab: BrowserTab) -> Text { tab.texts(css(".narration")).join("") }

@@ -166,6 +166,16 @@ fn dyed(chart: Str, style: Height, dress: Floss) -> Text {
     .replace("D", "{Char(dress.symbol)}")
 }
 
+test "a child wears their own habit's emblem, whole and the right way round" {
+  sampler = each(Sampler.all)
+  for chair in sampler.monday().chairs {
+    (worn, chart) = (emblem_on(chair.child), emblem(chair.child.habit))
+    expect worn == moved(chart, worn[0].x - chart[0].x, worn[0].y - chart[0].y)
+    sewn = portrait(sampler, chair.child)
+    expect sewn.filter(stitch => without([stitch], worn).is_empty()) == worn
+  }
+}
+
 test "every child fits their box, and is drawn taller than the one before" {
   sampler = each(Sampler.all)
   var last_eyes = feet_row

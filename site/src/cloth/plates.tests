@@ -1,5 +1,6 @@
 import test_tabs { BrowserTab, css, wait }
-import ../helpers { open_on_tuesday, open_page }
+import ../helpers { draws, open_at, open_on_tuesday, open_page, plates }
+import ../rules/samplers { Sampler }
 
 with test_tabs
 
@@ -17,6 +18,21 @@ test "the sign and the goal show today's pudding and its price" {
   // Edie has the cheese, in seat 5.
   expect drawing(tab, ".price") == drawing(tab, ".dish[data-place='5']")
   expect tab.count(css(".price [stroke='#e2711d']")) > 0
+}
+
+test "each plate's picture is of the food on its label, before lunch and after" {
+  sampler = each(Sampler.all)
+  tab = open_at(sampler)
+  if each([false, true]) {
+    tab.click("Ring the bell")
+    tab.click("Skip ahead")
+  }
+
+  labels = plates(tab)
+  for served in sampler.monday().lunch().first.plates {
+    place = labels.find(served.label()) else panic("that food isn't on the cloth")
+    expect draws(tab, ".dish[data-place='{place + 1}']", dish(served))
+  }
 }
 
 fn positions(tab: BrowserTab) -> List<Text?> {

@@ -1,5 +1,9 @@
 import test_tabs { BrowserTab, becomes_true, css, wait }
-import ../helpers { change_seats, motto, narration, open_on_tuesday, open_page, seated }
+import ../helpers {
+  change_seats, draws, follow_hints, motto, narration, open_at, open_on_tuesday, open_page, seated,
+  serve,
+}
+import ../rules/samplers { Sampler }
 
 with test_tabs
 
@@ -52,4 +56,20 @@ test "the habit stays sewn when the child has gone" {
   // Bert's habit has an orange triangle, and his dress was the color of wine.
   expect tab.count(css(".seat.absent [stroke='#e2711d']")) > 0
   expect tab.count(css(".seat.absent [stroke='#87222f']")) == 0
+}
+
+test "each seat draws its own child, and an empty one keeps their emblem" {
+  set_time_limit(120s)
+  sampler = each(Sampler.all)
+  tab = open_at(sampler)
+  follow_hints(tab)
+  serve(tab)
+  expect tab.count(css(".holes")) == 1
+  for chair in sampler.monday().chairs {
+    child = chair.child
+    button = ".seat button[aria-label^='{child.name},']"
+    is_unpicked = tab.count(css("{button} .holes")) == 1
+    expect draws(tab, button, if is_unpicked { emblem_on(child) } else { portrait(sampler, child) })
+    expect tab.texts(css("{button} .habit")) == [child.habit.words]
+  }
 }

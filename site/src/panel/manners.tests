@@ -1,6 +1,7 @@
 import test_tabs { css }
-import ../helpers { open_page }
+import ../helpers { change_seats, draws, open_at, open_page }
 import ../reader { read_pinafore, read_small_print }
+import ../rules/samplers { Sampler }
 import ../rules/food { Food, Pudding, Sandwich }
 
 test "the rules explain each habit at the table" with test_tabs {
@@ -13,6 +14,39 @@ test "the rules explain each habit at the table" with test_tabs {
   )
   tab.click("Close")
   expect tab.count(css(".manners")) == 0
+}
+
+test "at every table, a habit's emblem, words and small print are shown together" with test_tabs {
+  sampler = each(Sampler.all)
+  tab = open_at(sampler)
+  var children = sampler.monday().chairs.map(chair => chair.child)
+  change_seats(tab, 1, 4)
+  children.swap(0, 3)
+  tab.click("How to play")
+  for seat, child in children {
+    (habit, row) = (child.habit, "li:nth-child({seat + 1})")
+    expect draws(tab, ".manners ul {row}", emblem(habit))
+    expect tab.texts(css(".manners ul {row}"))
+      == ["{child.name} {habit.words}. {small_print(habit)}"]
+    expect tab.attribute(css(".turns {row} .who"), "data-tip") == small_print(habit)
+  }
+}
+
+// The reader has these by heart. Whoever rewords one has to see that reader.tests still agrees.
+test "the general rules are those that the reader plays by" with test_tabs {
+  tab = open_page()
+  expect tab.texts(css("#turns")) == ["Turns go left (clockwise), twice round"]
+  tab.click("How to play")
+  for rule in [
+    "Seats 1 to 6 each take a turn, and then go round once more.",
+    "a child swaps plates if their habit says so, and nobody may refuse.",
+    "left is clockwise, the way the arrows point.",
+    "It takes no turn, and swaps only when it’s offered the sandwich of the day.",
+    "The first child to hold the pudding is unpicked, and lunch is over.",
+    "Their place can’t be moved again. It keeps its habit, but it can’t eat.",
+  ] {
+    expect tab.has_text(css(".manners ol"), rule)
+  }
 }
 
 test "the small print names just the foods that a habit passes on" {

@@ -1,0 +1,20 @@
+import math
+import test_tabs { css }
+import ../helpers { open_page }
+
+test "the seven arrows point clockwise, as How to play says" with test_tabs {
+  tab = open_page()
+
+  // Until it's turned, an arrow has its tip on the right.
+  arrow = ".layer > path[d*='L3 0L']"
+  expect tab.count(css(arrow)) == 7
+  for number in 1..=7 {
+    placed = tab.attribute(css("{arrow}:nth-of-type({number})"), "transform") else ""
+    numbers = placed.replace("translate(", "").replace("rotate(", "").replace(")", "")
+    [some(x), some(y), some(degrees)] = numbers.split(' ').list().map(word => word.to_float())
+      else panic("that isn't a move and a turn")
+    angle = math.tau * degrees / 360.0
+    (right, down) = (x - layout.middle.x, y - layout.middle.y)
+    expect right * angle.sin() - down * angle.cos() > 0.99 * right.hypot(down)
+  }
+}
