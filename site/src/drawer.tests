@@ -83,3 +83,12 @@ test "the game can be played when its storage is damaged or full" {
   serve(tab)
   expect motto(tab) == "Motto: Always"
 }
+
+// A browser that's killed can lose its last minute of :local, but not of :unsent.
+test "a pudding outlasts a crash of the browser" {
+  tab = open_on_tuesday()
+  for key in tab.stored_keys(:local) { tab.store(:local, key, none, is_heard: false) }
+
+  tab.reload()
+  expect seated(tab) == "Bert Ada Cora Dev Edie Fred" and motto(tab) == "Motto: Always"
+}
