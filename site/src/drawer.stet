@@ -9,10 +9,15 @@ import ./rules/week { Week }
 data Saved { last_opened: Text = "", diaries: Map<Text, Diary> = Map() }
 Saved is Json
 
-// This goes up whenever another tab saves.
+// This goes up whenever another tab saves, or a save that a crash took comes back.
 pub var outside_changes = 0
 
-live slot = storage.slot("pudding", Saved {}, on.outside_change: @outside_changes += 1)
+// Earlier versions of the page saved here. It stands in for `slot` until that's first saved.
+live earlier = storage.slot("pudding", Saved {})
+
+// Only the :unsent area outlasts a crash of the browser.
+live slot =
+  storage.slot("pudding", @earlier.value, area: :unsent, on.outside_change: @outside_changes += 1)
 
 pub fn last_opened() -> Sampler { Sampler.from_name(@slot.value.last_opened) else :nursery }
 

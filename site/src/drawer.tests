@@ -37,7 +37,7 @@ test "a lunch that was taken back stays taken back after a reload" {
 
 test "a saved entry that names one child six times is ignored, and other tables still open" {
   tab = open_page()
-  tab.store(:local, "pudding", `{"diaries":{"nursery":[[1,1,1,1,1,1]],"attic":[[5,4,3,2,1,0]]}}`)
+  tab.store(:unsent, "pudding", `{"diaries":{"nursery":[[1,1,1,1,1,1]],"attic":[[5,4,3,2,1,0]]}}`)
   tab.reload()
   expect seated(tab) == "Ada Bert Cora Dev Edie Fred"
   choose(tab, "Attic")
@@ -76,7 +76,7 @@ test "two tabs that ring for the same pudding unpick one child" {
 
 test "the game can be played when its storage is damaged or full" {
   tab = open_page()
-  tab.store(:local, "pudding", "custard")
+  tab.store(each(test_tabs.TabStorageArea.local, :unsent), "pudding", "custard")
   tab.reload()
   tab.set_storage_full(true)
   change_seats(tab, 1, 2)
@@ -91,4 +91,22 @@ test "a pudding outlasts a crash of the browser" {
 
   tab.reload()
   expect seated(tab) == "Bert Ada Cora Dev Edie Fred" and motto(tab) == "Motto: Always"
+}
+
+test "weeks that an earlier version saved are carried over, even those that aren't opened" {
+  tab = test_tabs.open_blank_tab()
+  tab.store(
+    :local,
+    "pudding",
+    `{"last_opened":"attic","diaries":{"nursery":[[1,0,2,3,4,5],[1,0,2,3,4,5]]}}`,
+  )
+  tab.visit("/")
+  change_seats(tab, 1, 2)
+  tab.reload()
+  expect seated(tab) == "Basil Alma Clem Dot Ezra Flo"
+  choose(tab, "Nursery")
+  expect motto(tab) == "Motto: Always"
+  tab.click("Take back")
+  tab.reload()
+  expect motto(tab) == "Motto: "
 }
