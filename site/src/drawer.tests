@@ -110,3 +110,23 @@ test "weeks that an earlier version saved are carried over, even those that aren
   tab.reload()
   expect motto(tab) == "Motto: "
 }
+
+// Bert and Dev have had pudding.
+const saved_on_wednesday = `{"diaries":{"nursery":[[1,0,2,3,4,5],[1,0,2,4,3,5],[1,0,2,4,3,5]]}}`
+
+test "a move in a tab that missed two puddings doesn't erase them, and the tab catches up" {
+  tab = open_page()
+  tab.store(:unsent, "pudding", saved_on_wednesday, is_heard: false)
+  change_seats(tab, 3, 4)
+  expect motto(tab) == "Motto: Always ask"
+  tab.reload()
+  expect motto(tab) == "Motto: Always ask"
+}
+
+test "looking at a table leaves its diary alone, even the entries that can't be played" {
+  tab = open_page()
+  attic = `"attic":[[0,1,2,3,4,5],[5,4,3,2,1,0]]`
+  tab.store(:unsent, "pudding", `{"diaries":{` + attic + `}}`)
+  choose(tab, "Attic")
+  expect tab.stored(:unsent, "pudding") is some(text) and text.contains(attic)
+}
