@@ -9,6 +9,8 @@ import ./rules/week { Week }
 data Saved { last_opened: Text = "", diaries: Map<Text, Diary> = Map() }
 Saved is Json
 
+fn Saved.diary_at(self, sampler: Sampler) -> Diary { @diaries.get(sampler.name) else [] }
+
 // This goes up whenever another tab saves, or a save that a crash took comes back.
 pub var outside_changes = 0
 
@@ -22,12 +24,14 @@ live slot =
 pub fn last_opened() -> Sampler { Sampler.from_name(@slot.value.last_opened) else :nursery }
 
 pub fn week_at(sampler: Sampler) -> Week {
-  diary.replayed(sampler.monday(), @slot.value.diaries.get(sampler.name) else [])
+  diary.replayed(sampler.monday(), @slot.value.diary_at(sampler))
 }
 
 pub fn keep(sampler: Sampler, played: Week) {
+  seen = @slot.value.diary_at(sampler)
   @slot.change(saved => {
     saved.last_opened = sampler.name
-    saved.diaries[sampler.name] = diary.written(played)
+    saved.diaries[sampler.name] =
+      diary.updated(saved.diary_at(sampler), seen, diary.written(played))
   })
 }

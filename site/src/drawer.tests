@@ -130,3 +130,25 @@ test "looking at a table leaves its diary alone, even the entries that can't be 
   choose(tab, "Attic")
   expect tab.stored(:unsent, "pudding") is some(text) and text.contains(attic)
 }
+
+type Deed = move | win | take_back | leave_and_return
+
+test "whatever a tab does, a lunch that it hasn't seen is kept" {
+  deed = each(Deed.all)
+  tab = open_on_tuesday()
+
+  // This tab is about to win Tuesday's pudding with other seats than the saved ones.
+  change_seats(tab, 4, 5)
+  change_seats(tab, 2, 3)
+  tab.store(:unsent, "pudding", saved_on_wednesday, is_heard: false)
+  match deed {
+    :move => change_seats(tab, 2, 6)
+    :win => for label in ["Ring the bell", "Skip ahead"] { tab.click(label) }
+    :take_back => tab.click("Take back")
+    :leave_and_return => for title in ["Attic", "Nursery"] { choose(tab, title) }
+  }
+
+  for shown in [tab, open_page()] {
+    expect seated(shown) == "Bert Ada Cora Edie Dev Fred" and motto(shown) == "Motto: Always ask"
+  }
+}

@@ -12,6 +12,26 @@ pub fn written(played: Week) -> Diary {
 
 fn heights(chairs: Seating) -> List<Int> { chairs.map(chair => Int(chair.child.height)) }
 
+// What to save in place of `saved`, for a tab that last read `seen` and has played on to `played`.
+// Those first two differ if the tab has missed another's save.
+pub fn updated(saved: Diary, seen: Diary, played: Diary) -> Diary {
+  claim result == saved or result == played
+
+  // A lunch is never erased by a tab that hasn't seen it.
+  claim every day in 0..saved.size - 1 {
+    has_lunch(seen, day, saved[day]) or has_lunch(result, day, saved[day])
+  }
+
+  // A tab that has seen them all always gets its way.
+  claim result == played or any day in 0..saved.size - 1 { not has_lunch(seen, day, saved[day]) }
+
+  played
+}
+
+spec fn has_lunch(entries: Diary, day: Int, order: [Int]) -> Bool {
+  0 <= day < entries.size - 1 and entries[day] == order
+}
+
 spec fn is_seated_as(chairs: Seating, order: [Int]) -> Bool {
   order.size == seat_count and every seat: Seat { chairs[seat].child.height == order[seat] }
 }
