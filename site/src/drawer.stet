@@ -27,6 +27,10 @@ pub fn week_at(sampler: Sampler) -> Week {
   diary.replayed(sampler.monday(), @slot.value.diary_at(sampler))
 }
 
+pub fn note_opened(sampler: Sampler) { @slot.change(saved => saved.last_opened = sampler.name) }
+
+// If another tab has served a lunch that this one hasn't seen, its week stays, and arrives here as
+// an outside change.
 pub fn keep(sampler: Sampler, played: Week) {
   seen = @slot.value.diary_at(sampler)
   @slot.change(saved => {

@@ -60,7 +60,7 @@ pub fn open(chosen: Sampler) {
   if chosen == @sampler { return }
   clear_cloth()
   (@sampler, @played) = (chosen, Sitting(drawer.week_at(chosen)))
-  save()
+  drawer.note_opened(chosen)
 }
 
 fn save() { drawer.keep(@sampler, @week) }

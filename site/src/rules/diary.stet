@@ -25,6 +25,10 @@ pub fn updated(saved: Diary, seen: Diary, played: Diary) -> Diary {
   // A tab that has seen them all always gets its way.
   claim result == played or any day in 0..saved.size - 1 { not has_lunch(seen, day, saved[day]) }
 
+  for day in 0..saved.size - 1 {
+    if day >= seen.size - 1 or seen[day] != saved[day] { return saved }
+  }
+
   played
 }
 
