@@ -1,6 +1,6 @@
 import test_tabs { css, wait }
 import ../helpers {
-  change_seats, motto, narration, open_on_tuesday, open_page, plates, seated, serve,
+  change_seats, follow_hints, motto, narration, open_on_tuesday, open_page, plates, seated, serve,
 }
 
 with test_tabs
@@ -39,4 +39,22 @@ test "going back several days asks first, and restores that day's seats" {
   tab.click("Go back")
   expect seated(tab) == "Bert Ada Cora Dev Edie Fred"
   expect tab.count(css(".holes")) == 0
+}
+
+test "a pudding that's won behind the question isn't taken back without asking" {
+  tab = open_on_tuesday()
+  tab.set_frame_rate(4)
+  change_seats(tab, 4, 5)
+  serve(tab)
+  tab.click("On to Wednesday")
+  follow_hints(tab)
+  tab.click("Ring the bell")
+  tab.click("Take back Monday")
+  expect tab.has_text(css("dialog"), "the 1 lunch after it")
+  expect test_tabs.becomes_true(30s, () => tab.count(css(".calendar button")) == 3)
+  tab.click("Go back")
+  expect tab.count(css(".calendar button")) == 3
+  expect tab.has_text(css("dialog"), "the 2 lunches after it")
+  tab.click("Cancel")
+  expect tab.count(css(".calendar button")) == 3
 }
