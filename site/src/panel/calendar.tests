@@ -1,7 +1,10 @@
-import test_tabs { css, wait }
+import json
+import test_tabs { BrowserTab, becomes_true, css, wait }
 import ../helpers {
   change_seats, follow_hints, motto, narration, open_on_tuesday, open_page, plates, seated, serve,
 }
+import ../rules/diary { Diary }
+import ../rules/seating { Seat }
 
 with test_tabs
 
@@ -51,10 +54,42 @@ test "a pudding that's won behind the question isn't taken back without asking" 
   tab.click("Ring the bell")
   tab.click("Take back Monday")
   expect tab.has_text(css("dialog"), "the 1 lunch after it")
-  expect test_tabs.becomes_true(30s, () => tab.count(css(".calendar button")) == 3)
+  expect becomes_true(30s, () => tab.count(css(".calendar button")) == 3)
   tab.click("Go back")
   expect tab.count(css(".calendar button")) == 3
   expect tab.has_text(css("dialog"), "the 2 lunches after it")
   tab.click("Cancel")
   expect tab.count(css(".calendar button")) == 3
+}
+
+type LunchCount = Int where 0 <= it <= 6
+
+// Another tab saves the nursery with that many lunches served.
+fn play_elsewhere(tab: BrowserTab, lunches: LunchCount) {
+  whole_week: Diary = [
+    [1, 0, 2, 3, 4, 5], [1, 0, 2, 4, 3, 5], [1, 0, 2, 5, 3, 4], [1, 0, 2, 4, 3, 5],
+    [1, 5, 2, 4, 3, 0], [1, 5, 2, 4, 3, 0], [1, 5, 2, 4, 3, 0],
+  ]
+  so_far: Diary = whole_week[..lunches + 1]
+  tab.store(:unsent, "pudding", `{"diaries":{"nursery":` + json.encode(so_far) + `}}`)
+}
+
+test "however the week changes behind the question, going back loses no more than was agreed" (
+  day: Seat,
+  counts: [LunchCount; 3],
+) {
+  set_time_limit(120s)
+  tab = open_page()
+  play_elsewhere(tab, max(day + 1, counts[0]))
+  tab.click("Take back {day_names[day]}")
+  expect tab.is_visible(css("dialog")) == (counts[0] > day + 1)
+  for served in counts[1..] {
+    play_elsewhere(tab, served)
+    question = tab.texts(css("dialog")).first() else return
+    agreed = question.words().list().filter_map(word => word.to_int())[0]
+    tab.click("Go back")
+    is_covered = served <= day + 1 + agreed
+    expect tab.count(css(".calendar button")) == if is_covered { min(day, served) } else { served }
+    expect tab.is_visible(css("dialog")) == not is_covered
+  }
 }
