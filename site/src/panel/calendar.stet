@@ -31,13 +31,17 @@ pub view Calendar() {
   <dialog.ConfirmDialog/>
 }
 
+// Lunch goes on behind the question, here or in another tab, so it may have to be asked again.
 fn ask_to_take_back(day: Size) {
-  later = game.week.day() - day - 1
-  if later > 0 {
+  var agreed = 0
+  loop {
+    later = game.week.day() - day - 1
+    if later <= agreed { break }
     detail = "That also takes back the {later.with_noun("lunch", "lunches")} after it."
     is_sure =
       await dialog.confirm("Go back to {day_names[day]}?", detail: detail, accept: "Go back")
     if not is_sure { return }
+    agreed = later
   }
 
   game.take_back(day)

@@ -74,11 +74,8 @@ fn play_elsewhere(tab: BrowserTab, lunches: LunchCount) {
   tab.store(:unsent, "pudding", `{"diaries":{"nursery":` + json.encode(so_far) + `}}`)
 }
 
-test "however the week changes behind the question, going back loses no more than was agreed" (
-  day: Seat,
-  counts: [LunchCount; 3],
-) {
-  set_time_limit(120s)
+// `counts` has the lunches served when the day is pressed, and then at each answer.
+fn go_back(day: Seat, counts: [LunchCount; 3]) {
   tab = open_page()
   play_elsewhere(tab, max(day + 1, counts[0]))
   tab.click("Take back {day_names[day]}")
@@ -92,4 +89,16 @@ test "however the week changes behind the question, going back loses no more tha
     expect tab.count(css(".calendar button")) == if is_covered { min(day, served) } else { served }
     expect tab.is_visible(css("dialog")) == not is_covered
   }
+}
+
+test "however the week changes behind the question, going back loses no more than was agreed" (
+  day: Seat,
+  counts: [LunchCount; 3],
+) {
+  set_time_limit(120s)
+  go_back(day, counts)
+}
+
+test "a pudding that another tab wins behind the question is asked about too" {
+  go_back(0, [2, 3, 0])
 }
