@@ -125,3 +125,15 @@ test "pressing things at random never breaks the page" {
   tab.run_random_steps(80)
   expect tab.count(css(".dish")) == 7 and tab.count(css(".seat")) == 6
 }
+
+test "a child who is being dragged is unpicked in their own seat" {
+  set_time_limit(120s)
+  tab = open_page()
+  helpers.change_seats(tab, 1, 2)
+  tab.hover("Bert, seat 1")
+  tab.pointer_down()
+  tab.hover("Dev, seat 4")
+  expect tab.count(css(".carried")) == 1
+  for label in ["Ring the bell", "Skip ahead", "Skip ahead"] { tab.press_in(label, "enter") }
+  expect tab.count(css(".holes")) == 1 and tab.count(css(".carried")) == 0
+}
