@@ -1,0 +1,51 @@
+import test_tabs { BrowserTab, css }
+import ../helpers { open_page, seated }
+
+with test_tabs
+
+// All but the last are done with keys, while the pointer is down.
+type Interruption = nothing | bell | whole_lunch | take_back | hint | other_table | other_tab
+
+fn interrupt(tab: BrowserTab, interruption: Interruption) {
+  match interruption {
+    :nothing => {}
+    :bell => tab.press_in("Ring the bell", "enter")
+    :whole_lunch => for label in ["Ring the bell", "Skip ahead", "Skip ahead"] {
+      tab.press_in(label, "enter")
+    }
+    :take_back => tab.press_in("Take back", "enter")
+    :hint => tab.press_in("Hint", "enter")
+    :other_table => tab.press_in(css("[role=tab][aria-selected=true]"), "right")
+    :other_tab => tab.store(:unsent, "pudding", `{"diaries":{"nursery":[[5,4,3,2,1,0]]}}`)
+  }
+}
+
+fn place(number: Int) -> Text { css(".seat button[aria-label*='seat {number}']") }
+
+test "whatever interrupts a drag, only the child who was lifted is carried, and only while they may move" {
+  set_time_limit(120s)
+  (interruption, is_lifted_first) = (each(Interruption.all), each(true, false))
+  tab = open_page()
+  tab.set_frame_rate(2)
+
+  // It's Tuesday, and Dev would get the pudding, in seat 5.
+  tab.store(:unsent, "pudding", `{"diaries":{"nursery":[[1,0,2,3,4,5],[1,0,2,4,3,5]]}}`)
+  tab.hover("Dev, seat 5")
+  tab.pointer_down()
+  if is_lifted_first { tab.hover(place(2)) }
+  interrupt(tab, interruption)
+  var names = seated(tab).split(' ').list().map(name => "{name}")
+  tab.hover(place(3))
+
+  expect tab.count(css(".carried .holes, .carried :disabled")) == 0
+  if tab.count(css(".carried")) == 1 {
+    expect names[4] == "Dev" or not is_lifted_first
+    names.swap(4, 2)
+  } else {
+    expect interruption != :nothing
+  }
+
+  tab.pointer_up()
+  expect seated(tab) == names.join(" ")
+  expect tab.count(css(".carried, .seat [aria-pressed=true]")) == 0
+}
