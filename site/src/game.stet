@@ -19,7 +19,7 @@ pub live week = @played.week
 pub live morning = @played.morning
 pub live stage = @played.stage
 
-// The child who has been picked up, and is waiting for another to change places with.
+// The child who has been picked up, by a press or a drag, to change places with another.
 pub var held: Seat? = none
 
 // An answer to what the player just tried. It stays until their next move.
@@ -186,6 +186,11 @@ pub fn pick(seat: Seat) {
   } else {
     @held = none
   }
+}
+
+pub fn lift(seat: Seat) {
+  put_down()
+  if not @is_playing and may_move(seat) { @held = seat }
 }
 
 pub fn put_down() { (@held, @remark) = (none, none) }

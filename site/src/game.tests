@@ -76,8 +76,9 @@ test "a child who is being dragged when the bell rings goes home, and lunch goes
   tab.hover("Ada, seat 1")
   tab.pointer_down()
   tab.hover("Dev, seat 4")
-  tab.press_in("Ring the bell", "enter")
   expect tab.count(css(".carried")) == 1
+  tab.press_in("Ring the bell", "enter")
+  expect tab.count(css(".carried")) == 0
   tab.pointer_up()
   expect seated(tab) == "Ada Bert Cora Dev Edie Fred" and tab.count(css(".carried")) == 0
   expect becomes_true(2s, () => narration(tab) == monday[1])

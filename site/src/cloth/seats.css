@@ -17,9 +17,7 @@
 }
 
 .seat { will-change: transform; transition: left 0.4s, top 0.4s; }
-
-/* The pointer passes through a carried child, or dropping them would count as a click too. */
-.seat.carried { z-index: 2; transition: none; pointer-events: none; }
+.seat.carried { z-index: 2; transition: none; }
 
 button {
   position: absolute;
@@ -39,7 +37,7 @@ button {
 button:disabled { opacity: 1; cursor: default; }
 button:focus-visible { outline: 2px solid #2f62a3; }
 button[aria-pressed="true"], .target button { outline-color: #87222f; background: rgb(255 253 245 / 0.4); }
-.carried button { outline: none; cursor: grabbing; rotate: -4deg; filter: drop-shadow(0 0.4rem 0.25rem rgb(40 20 0 / 0.4)); }
+.carried button { outline: none; background: none; cursor: grabbing; rotate: -4deg; filter: drop-shadow(0 0.4rem 0.25rem rgb(40 20 0 / 0.4)); }
 .absent button:enabled { cursor: not-allowed; }
 
 /* On a phone, the list of turns has the ages. */

@@ -1,4 +1,5 @@
 // The six children on the cloth. One is moved by a drag, or by pressing them and then another.
+import browser
 import page
 import extra/sortable/dragging
 import ../art/layout { Point, cloth_width, seat_corner, seat_height, seat_width }
@@ -10,12 +11,15 @@ import ./pinned { Pinned }
 data Carried { seat: Seat, at: Point }
 
 pub view Seats() {
-  var carried: Carried? = none
+  var lifted: Carried? = none
+
+  // The game may put a child down before the pointer does, as when the bell rings.
+  live carried = if @lifted?.seat == game.held { @lifted } else { none }
   live drag = dragging.drag<Seat>(
     on.lift: lift(value),
     on.follow: follow(),
     on.drop: drop(),
-    on.cancel: @carried = none,
+    on.cancel: let_go(),
   )
   live target = if @carried is some(carried) { layout.seat_under(carried.at) } else { none }
 
@@ -23,13 +27,15 @@ pub view Seats() {
   live by_height = seating.seats.sorted_by(seat => game.week.chairs[seat].child.height)
 
   fn lift(seat: Seat) {
-    game.put_down()
-    @carried = Carried { seat, at: on_cloth(@drag.pointer) }
+    // Otherwise letting go over the child would count as a click too.
+    @drag.capture_in(document.element("section.cloth"))
+    game.lift(seat)
+    @lifted = Carried { seat, at: on_cloth(@drag.pointer) }
   }
 
   fn follow() {
     at = on_cloth(@drag.pointer)
-    if edit @carried is some(carried) { carried.at = at }
+    if edit @lifted is some(lifted) { lifted.at = at }
   }
 
   fn drop() {
@@ -37,15 +43,20 @@ pub view Seats() {
       game.change_seats(carried.seat, target)
     }
 
-    @carried = none
+    let_go()
+  }
+
+  fn let_go() {
+    if @carried is not none { game.put_down() }
+    @lifted = none
   }
 
   task let_go_on_escape {
-    run while @carried is not none
+    run while @lifted is not none
 
     await Window.wait_for_key("Escape")
     @drag.stop()
-    @carried = none
+    let_go()
   }
 
   <div on.touchmove={if @drag.is_lifted { event.prevent_default() }}>

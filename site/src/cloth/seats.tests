@@ -1,4 +1,4 @@
-import test_tabs { BrowserTab, css }
+import test_tabs { BrowserTab, css, wait }
 import ../helpers { open_page, seated }
 
 with test_tabs
@@ -47,5 +47,19 @@ test "whatever interrupts a drag, only the child who was lifted is carried, and 
 
   tab.pointer_up()
   expect seated(tab) == names.join(" ")
+  expect tab.count(css(".carried, .seat [aria-pressed=true]")) == 0
+}
+
+test "a finger that rests on a child drags them, unless the touch is interrupted" {
+  set_time_limit(120s)
+  is_interrupted = each(false, true)
+  tab = open_page()
+  tab.finger_down(place(1), 50.0, 50.0)
+  wait(1s)
+  tab.finger_move(place(4), 50.0, 50.0)
+  expect tab.count(css(".carried")) == 1
+  if is_interrupted { tab.cancel_touch() } else { tab.finger_up() }
+  expect seated(tab)
+    == if is_interrupted { "Ada Bert Cora Dev Edie Fred" } else { "Dev Bert Cora Ada Edie Fred" }
   expect tab.count(css(".carried, .seat [aria-pressed=true]")) == 0
 }
