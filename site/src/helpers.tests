@@ -95,3 +95,16 @@ pub fn follow_hints(tab: BrowserTab) {
     tab.press_in(css(".seat button[aria-label*='seat {number[..1]}']"), "enter")
   }
 }
+
+// The tooltips that show as Tab goes from the top of the page to its last control.
+pub fn tips_by_keyboard(tab: BrowserTab) -> List<Text> {
+  var tips = List<Text>()
+  tab.focus(css(".seat:first-child button"))
+  while not tab.is_focused("Sound") {
+    tab.press("tab")
+    test_tabs.wait(500ms)
+    tips.append(tab.texts(test_tabs.role(:tooltip)))
+  }
+
+  tips
+}

@@ -102,3 +102,7 @@ test "however the week changes behind the question, going back loses no more tha
 test "a pudding that another tab wins behind the question is asked about too" {
   go_back(0, [2, 3, 0])
 }
+
+test "the keyboard can find out a later day's price" {
+  expect helpers.tips_by_keyboard(open_page()).has("apple pie, for cheese")
+}
