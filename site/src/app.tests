@@ -1,5 +1,7 @@
 import test_tabs { css, open_tab, wait }
 import ./helpers { plates, seated }
+import ./panel/manners { small_print }
+import ./rules/seating { Habit }
 
 with test_tabs
 
@@ -84,4 +86,16 @@ test "the page fits a phone, and can be played by tapping" {
   tab.tap("Cora, seat 3")
   expect seated(tab) == "Cora Bert Ada Dev Edie Fred"
   expect not tab.overflows_horizontally(css("html"))
+}
+
+test "every tooltip can be reached by keyboard, unless How to play says the same" {
+  set_time_limit(120s)
+  tab = helpers.open_on_tuesday()
+  if each(false, true) {
+    for label in ["Ring the bell", "Skip ahead"] { tab.click(label) }
+  }
+
+  known = helpers.tips_by_keyboard(tab) + Habit.all.map(habit => "{small_print(habit)}")
+  others = known.map(tip => ":not([data-tip='{tip}'])").join("")
+  expect tab.count(css("[data-tip]")) > 0 and tab.count(css("[data-tip]{others}")) == 0
 }
