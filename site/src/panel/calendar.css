@@ -19,4 +19,5 @@ small { font-size: 0.8rem; color: inherit; }
 button.day { color: var(--chalk); background: none; border: 1px dotted var(--faded); }
 button.day:hover { background: rgb(241 232 211 / 0.12); }
 .today .day { box-shadow: 0 0 0 1px var(--wall), 0 0 0 3px var(--brass); }
+.day:focus-visible { outline-color: var(--chalk); }
 .patch { width: 2rem; height: auto; }

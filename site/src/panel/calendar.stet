@@ -20,7 +20,7 @@ pub view Calendar() {
             <i>{served.child().name}</i>
           </button>
         } else {
-          <div class="day" data-tip="{menu.pudding.label}, for {menu.price.label}">
+          <div class="day" tabindex="0" data-tip="{menu.pudding.label}, for {menu.price.label}">
             <small>{day_names[day][..3]}</small>
             <Patch class="patch" sewn={dish(:pudding(menu.pudding))}/>
           </div>

@@ -33,6 +33,7 @@ view Row(seat: Seat) {
     <span
       class="turn brought"
       role="img"
+      tabindex="0"
       aria-label="brings {brought.label()}"
       data-tip={brought.label()}
     >
