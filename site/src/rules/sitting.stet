@@ -1,5 +1,6 @@
 // A week, and how far the showing of its lunch has got. The page changes a week only through this,
 // so these claims hold however its presses and timers fall.
+import ./lunch { most_turns }
 import ./seating { Seat }
 import ./week { Served, Week, keeps_absences }
 
@@ -40,6 +41,11 @@ pub type Sitting { pub readonly week: Week, pub readonly morning: Week, pub read
   }
   // Nothing else brings a child back, either.
   claim every method except [take_back] { keeps_absences((old self).week.chairs, @week.chairs) }
+  // Nor does anything else rewrite an earlier lunch, and nothing changes a menu.
+  claim every method except [take_back] {
+    every day, served in (old self).week.served { @week.served.get(day) == served }
+  }
+  claim every method { @week.menus == (old self).week.menus }
 
 spec fn has_had_pudding(morning: Week, afternoon: Week) -> Bool {
   eater = morning.lunch().eater else return false
@@ -67,7 +73,8 @@ pub fn Sitting.lay_table(edit self) {
 // Returns false during a lunch, or if either child has been unpicked.
 pub fn Sitting.change_seats(edit self, a: Seat, b: Seat) -> Bool {
   spec chairs = old @week.chairs
-  claim result == not ((old @stage).is_playing() or chairs[a].is_absent or chairs[b].is_absent)
+  claim result
+    == (old @stage is :arranging | :over and not chairs[a].is_absent and not chairs[b].is_absent)
   claim if result {
     @stage == :arranging and every seat: Seat {
       @week.chairs[seat] == chairs[if seat == a { b } else if seat == b { a } else { seat }]
@@ -84,12 +91,30 @@ pub fn Sitting.change_seats(edit self, a: Seat, b: Seat) -> Bool {
 
 // Returns false during a lunch.
 pub fn Sitting.ring(edit self) -> Bool {
-  claim result == not (old @stage).is_playing()
+  claim result == (old @stage is :arranging | :over)
   claim if result { @stage == :trading(0) and @week == old @week } else { self == old self }
 
   if @stage.is_playing() { return false }
   (@morning, @stage) = (@week, :trading(0))
   true
+}
+
+spec fn is_nearer_the_end(before: Stage, after: Stage) -> Bool {
+  if before is :arranging | :over {
+    after == before
+  } else {
+    steps_left(after) < steps_left(before)
+  }
+}
+
+spec fn steps_left(stage: Stage) -> Int {
+  match stage {
+    :trading(index) => 3 + most_turns - index
+    :smiling => 3
+    :unpicking => 2
+    :sewing => 1
+    :arranging | :over => 0
+  }
 }
 
 // Goes on to the next turn, or to whatever follows the last.
@@ -103,6 +128,10 @@ pub fn Sitting.go_on(edit self) {
     }
   }
 
+  // Whoever smiles is seen to be unpicked, and lunch never gets stuck.
+  claim if old @stage == :smiling { @stage == :unpicking }
+  claim is_nearer_the_end(old @stage, @stage)
+
   match @stage {
     :trading(index) if index + 1 < @morning.lunch().turns.size => @stage = :trading(index + 1)
     :trading(_) => @skip_ahead()
@@ -115,6 +144,8 @@ pub fn Sitting.go_on(edit self) {
 
 // Goes to the end of the turns, or from there to the end of lunch.
 pub fn Sitting.skip_ahead(edit self) {
+  claim is_nearer_the_end(old @stage, @stage)
+
   if @stage is :trading(_) {
     @stage = if @week.serve() { :smiling } else { :over }
   } else if @stage.is_playing() {
