@@ -1,12 +1,14 @@
 // A week in the form that's saved. It's read back by playing it again, so even a diary that was
 // edited by hand can only give a week that a player could have reached.
 import ./seating { Seat, Seating, seat_count }
-import ./week { Week }
+import ./week { Week, are_same_children, keeps_absences }
 
 // The children's heights in seat order, for each lunch that was served and then for today.
 pub type Diary = List<List<Int>>
 
 pub fn written(played: Week) -> Diary {
+  claim is_diary_of(played, result)
+
   played.served.map(served => heights(served.chairs)) + [heights(played.chairs)]
 }
 
@@ -40,6 +42,28 @@ spec fn is_seated_as(chairs: Seating, order: [Int]) -> Bool {
   order.size == seat_count and every seat: Seat { chairs[seat].child.height == order[seat] }
 }
 
+spec fn is_diary_of(played: Week, entries: Diary) -> Bool {
+  entries.size == played.served.size + 1
+    and every day in 0..entries.size { is_seated_as(chairs_on(played, day), entries[day]) }
+}
+
+spec fn chairs_on(played: Week, day: Int) -> Seating {
+  if 0 <= day < played.served.size { played.served[day].chairs } else { played.chairs }
+}
+
+// A diary tells children apart by height, so no two may have the same.
+spec fn is_same_table(one: Week, other: Week) -> Bool {
+  one.menus == other.menus
+    and are_same_children(one.chairs, other.chairs)
+    and have_own_heights(one.chairs)
+}
+
+spec fn have_own_heights(chairs: Seating) -> Bool {
+  every a: Seat {
+    every b: Seat { a == b or chairs[a].child.height != chairs[b].child.height }
+  }
+}
+
 // Stops at the first entry that couldn't have happened, and keeps no part of that entry.
 pub fn replayed(monday: Week, entries: Diary) -> Week {
   require monday.day() == 0
@@ -54,10 +78,26 @@ pub fn replayed(monday: Week, entries: Diary) -> Week {
     or (result.day() > 0 and is_seated_as(result.chairs, entries[result.day() - 1]))
     or result == monday
 
+  // An honest diary gives back the whole of its week.
+  claim every honest: Week {
+    if is_same_table(monday, honest) and is_diary_of(honest, entries) { result == honest }
+  }
+
   var played = copy monday
   for day, order in entries {
     // Each entry so far has served a lunch, unless it was the last.
     invariant played.day() == if day > 0 and day == entries.size { day - 1 } else { day }
+    invariant every honest: Week {
+      if is_same_table(monday, honest) and is_diary_of(honest, entries) {
+        leads_to(played, honest) and (day < entries.size or played == honest)
+      }
+    }
+
+    prove every honest: Week {
+      if leads_to(played, honest) { can_be_reached(played.chairs, chairs_on(honest, day)) }
+    } by {
+      next_seating_can_be_reached(played, honest)
+    }
 
     var next = arranged(played, order) else break
     if day < entries.size - 1 and not next.serve() { break }
@@ -75,13 +115,61 @@ fn arranged(played: Week, order: [Int]) -> Week? {
       and moved.menus == played.menus
   }
 
+  claim every goal: Seating {
+    if is_seated_as(goal, order) and can_be_reached(played.chairs, goal) {
+      result is some(moved) and moved.chairs == goal
+    }
+  }
+
   if order.size != seat_count { return none }
   var moved = copy played
   for to in 0..seat_count {
+    invariant every goal: Seating {
+      if is_seated_as(goal, order) and can_be_reached(played.chairs, goal) {
+        can_be_reached(moved.chairs, goal)
+          and every seat in 0..to { moved.chairs[seat] == goal[seat] }
+      }
+    }
+
     // Whoever has been seated already can't be named again.
     from = to + try moved.chairs[to..].find_where(chair => chair.child.height == order[to])
     if from != to and not moved.swap_seats(from, to) { return none }
   }
 
   moved
+}
+
+// Whether changes of seats can turn one seating into the other.
+spec fn can_be_reached(chairs: Seating, goal: Seating) -> Bool {
+  have_own_heights(chairs)
+    and have_own_heights(goal)
+    and keeps_absences(chairs, goal)
+    and every seat: Seat {
+      any from: Seat { chairs[from] == goal[seat] }
+    }
+}
+
+spec fn leads_to(earlier: Week, later: Week) -> Bool {
+  is_same_table(earlier, later)
+    and earlier.served.size <= later.served.size
+    and every day in 0..earlier.served.size { earlier.served[day] == later.served[day] }
+}
+
+proof fn children_pair_off(a: Seating, b: Seating) {
+  require are_same_children(a, b) and have_own_heights(a)
+  claim every seat: Seat {
+    any from: Seat { a[from].child == b[seat].child }
+  }
+
+  claim have_own_heights(b)
+}
+
+proof fn next_seating_can_be_reached(earlier: Week, later: Week) {
+  claim if leads_to(earlier, later) {
+    can_be_reached(earlier.chairs, chairs_on(later, earlier.served.size))
+  }
+
+  if leads_to(earlier, later) {
+    children_pair_off(earlier.chairs, chairs_on(later, earlier.served.size))
+  }
 }

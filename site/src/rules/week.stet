@@ -25,6 +25,9 @@ pub type Week {
     @served[day].is_missed_at(@chairs)
       and every later in day + 1..@served.size { @served[day].is_missed_at(@served[later].chairs) }
   }
+  // Nobody else is missing.
+  claim are_explained(@chairs, @served, @served.size)
+  claim every day in 0..@served.size { are_explained(@served[day].chairs, @served, day) }
   // No move loses a child, doubles one or changes a habit.
   claim every day in 0..@served.size { are_same_children(@served[day].chairs, @chairs) }
   claim every method {
@@ -39,7 +42,15 @@ spec fn Served.is_missed_at(self, chairs: Seating) -> Bool {
   chairs[@eater].is_absent and chairs[@eater].child == @chairs[@eater].child
 }
 
-spec fn are_same_children(before: Seating, after: Seating) -> Bool {
+spec fn are_explained(chairs: Seating, served: [Served], today: Int) -> Bool {
+  every seat: Seat {
+    if chairs[seat].is_absent {
+      any day in 0..min(today, served.size) { served[day].eater == seat }
+    }
+  }
+}
+
+pub spec fn are_same_children(before: Seating, after: Seating) -> Bool {
   every child: Child {
     before.count(chair => chair.child == child) == after.count(chair => chair.child == child)
   }
