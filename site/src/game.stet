@@ -166,7 +166,7 @@ pub fn take_back(day: Size) {
 
 // A hint picks the child up, so that one more press takes the advice.
 pub fn hint() {
-  step = advice.advise(@week) else return
+  step = advice.advise(@week) else panic("someone can always have pudding until the table is empty")
   @held = none
   @remark = match step {
     :ring => "Everyone is sitting just as they should. Ring the bell."

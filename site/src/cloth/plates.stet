@@ -15,7 +15,7 @@ pub view Plates() {
   <div class.arranging={game.stage == :arranging} aria-hidden="true">
     // The elements keep one order wherever the food goes, so that it can glide.
     for served in @now.plates.sorted_by(served => served.label()) key served {
-      place = @now.plates.find(served) else continue
+      place = @now.plates.find(served) else panic("it came from these plates")
       <Dish served={served} place={place} at={position_of(place)}/>
     }
   </div>

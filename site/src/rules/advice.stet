@@ -17,7 +17,7 @@ pub fn advise(today: Week) -> Advice? {
   goals = winning_seatings(today, 0)
   goal = try goals.min_by(chairs => misplaced(today.chairs, chairs).size)
   to = misplaced(today.chairs, goal).first() else return Advice.ring
-  from = try today.chairs.find(goal[to])
+  from = today.chairs.find(goal[to]) else panic("every seating has the same chairs")
   Advice.change_seats(from, to)
 }
 

@@ -1,3 +1,5 @@
+import ./advice { Advice, advise }
+
 fn order_of(of: Week) -> List<Int> { of.chairs.map(chair => Int(chair.child.height)) }
 
 // Every seating that a player can reach today, found by making the player's own moves.
@@ -20,7 +22,16 @@ fn every_seating(start: Week) -> List<Week> {
   found
 }
 
-test "however a table is played, someone can always have pudding until it's empty" {
+fn hints_lead_to_the_bell(take today: Week) -> Bool {
+  for _ in 0..5 {
+    some(:change_seats(from, to)) = advise(today) else break
+    expect today.swap_seats(from, to)
+  }
+
+  advise(today) == Advice.ring
+}
+
+test "however a table is played, someone can always have pudding, and the hints find how" {
   set_time_limit(120s)
   sampler = each(Sampler.all)
 
@@ -39,7 +50,7 @@ test "however a table is played, someone can always have pudding until it's empt
         tomorrows[absent.join(",")] = tried
       }
 
-      expect fed > 0
+      expect fed > 0 and hints_lead_to_the_bell(morning)
     }
 
     mornings = tomorrows
