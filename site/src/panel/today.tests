@@ -1,5 +1,5 @@
-import test_tabs { css, wait }
-import ../helpers { change_seats, motto, open_on_tuesday, seated, serve }
+import test_tabs { BrowserTab, css, wait }
+import ../helpers { change_seats, motto, open_on_tuesday, open_page, seated, serve }
 
 with test_tabs
 
@@ -16,4 +16,73 @@ test "a double click on Take back takes back one lunch, and a later press takes 
   wait(2s)
   tab.click("Take back")
   expect tab.texts(css(".goal b")) == ["Monday."]
+}
+
+fn open_on_friday() -> BrowserTab {
+  tab = open_page()
+  diary = "[[1,0,2,3,4,5],[1,0,2,4,3,5],[1,0,2,5,3,4],[1,0,2,4,3,5],[1,5,2,4,3,0]]"
+  tab.store(:unsent, "pudding", `{"diaries":{"nursery":` + diary + `}}`)
+  tab
+}
+
+fn lunches_served(tab: BrowserTab) -> Int { tab.count(css(".calendar button")) }
+
+type Gesture = click | double_click | slow_double_click | double_tap | held_enter
+
+// Both halves land on the same spot, whatever the first has put there.
+fn make(tab: BrowserTab, gesture: Gesture, control: Str) {
+  tab.hover(control)
+  match gesture {
+    :click => tab.click(control)
+    :double_click => tab.double_click(control)
+    :slow_double_click => for _ in 0..2 {
+      tab.pointer_down()
+      tab.pointer_up()
+      wait(850ms)
+    }
+    :double_tap => {
+      (spot, page) = (tab.bounding_box(control), tab.bounding_box(css("html")))
+      for _ in 0..2 {
+        tab.finger_down(css("html"), spot.x - page.x + 10.0, spot.y - page.y + 10.0)
+        tab.finger_up()
+        wait(250ms)
+      }
+    }
+    :held_enter => {
+      tab.focus(control)
+      tab.key_down("enter")
+      for _ in 0..5 {
+        wait(500ms)
+        tab.key_repeat("enter")
+      }
+
+      tab.key_up("enter")
+    }
+  }
+}
+
+test "one gesture on any control that takes back loses just one lunch, or else asks first" {
+  set_time_limit(120s)
+  (control, asks) =
+    each(("Take back", false), ("Take back Thursday", false), ("Take back Tuesday", true))
+  tab = open_on_friday()
+  make(tab, each(Gesture.all), control)
+  wait(2s)
+  expect tab.is_visible(css("dialog")) == asks
+  expect lunches_served(tab) == if asks { 4 } else { 3 }
+}
+
+test "presses of Take back that are a second apart each count" {
+  tab = open_on_friday()
+  for left in [3, 2, 1, 0] {
+    tab.click("Take back")
+    expect lunches_served(tab) == left
+    wait(1s)
+  }
+}
+
+test "a lunch that's rung straight after Take back can be taken back at once" {
+  tab = open_on_friday()
+  for label in ["Take back", "Ring the bell", "Take back"] { tab.click(label) }
+  expect lunches_served(tab) == 3 and tab.is_visible("Ring the bell")
 }
