@@ -26,6 +26,7 @@ test "taking back a lunch that fed nobody leaves yesterday's alone, until it's p
   tab = open_on_tuesday()
   for label in ["Ring the bell", "Skip ahead", "Take back"] { tab.click(label) }
   expect tab.texts(css(".calendar i")) == ["Bert"]
+  wait(1s)
   tab.click("Take back")
   expect narration(tab) == "Bert is sewn back in, and remembers nothing."
   expect tab.texts(css(".calendar .today small")) == ["Mon"]

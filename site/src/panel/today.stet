@@ -4,6 +4,9 @@ import ../rules/food { Pudding }
 import ../rules/samplers { Sampler }
 import ../story
 
+// A little under a second, so that presses a second apart always count.
+const slowest_double_press_ms = 950.0
+
 fn narration() -> Text {
   if game.remark is some(remark) { return remark }
   if game.held is some(seat) {
@@ -72,15 +75,30 @@ pub view Today() {
       >
         "Hint"
       </button>
-      <button
-        disabled={game.latest_day is none}
-        on.click={if game.latest_day is some(day) { game.take_back(day) }}
-      >
-        "Take back"
-      </button>
+      <TakeBack/>
     </div>
     <p class="narration" role="status">{narration()}</p>
   </section>
+}
+
+// This goes by time and not by `click_count`, which not every browser keeps for a finger.
+view TakeBack() {
+  // When the last press that counted was made, unless the player has gone to another control since.
+  var counted_at: F64? = none
+
+  fn press(at: F64) {
+    if @counted_at is some(earlier) and at - earlier <= slowest_double_press_ms { return }
+    @counted_at = at
+    if game.latest_day is some(day) { game.take_back(day) }
+  }
+
+  <button
+    disabled={game.latest_day is none}
+    on.click={press(event.time_stamp)}
+    on.blur={@counted_at = none}
+  >
+    "Take back"
+  </button>
 }
 
 // What a habit might notice about a pudding, where its name doesn't say.

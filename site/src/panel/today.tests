@@ -20,6 +20,7 @@ test "a double click on Take back takes back one lunch, and a later press takes 
 
 fn open_on_friday() -> BrowserTab {
   tab = open_page()
+  tab.set_frame_rate(4)
   diary = "[[1,0,2,3,4,5],[1,0,2,4,3,5],[1,0,2,5,3,4],[1,0,2,4,3,5],[1,5,2,4,3,0]]"
   tab.store(:unsent, "pudding", `{"diaries":{"nursery":` + diary + `}}`)
   tab
@@ -41,9 +42,11 @@ fn make(tab: BrowserTab, gesture: Gesture, control: Str) {
       wait(850ms)
     }
     :double_tap => {
-      (spot, page) = (tab.bounding_box(control), tab.bounding_box(css("html")))
+      spot = tab.bounding_box(control)
       for _ in 0..2 {
-        tab.finger_down(css("html"), spot.x - page.x + 10.0, spot.y - page.y + 10.0)
+        on_top = css(if tab.is_visible(css("dialog")) { "dialog" } else { "html" })
+        corner = tab.bounding_box(on_top)
+        tab.finger_down(on_top, spot.x - corner.x + 10.0, spot.y - corner.y + 10.0)
         tab.finger_up()
         wait(250ms)
       }
