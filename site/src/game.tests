@@ -100,6 +100,13 @@ test "a hint names a child and a seat, and then says when to ring" {
   expect narration(tab) == "Everyone is sitting just as they should. Ring the bell."
 }
 
+test "pressing the child that a hint names, and then the seat, takes its advice" {
+  tab = open_page()
+  for label in ["Hint", "Bert, seat 2", "Ada, seat 1"] { tab.click(label) }
+  expect seated(tab) == "Bert Ada Cora Dev Edie Fred"
+  expect tab.count(css(".seat [aria-pressed=true]")) == 0
+}
+
 test "a whole week empties the table and finishes the motto, and Sunday's bell still rings" {
   set_time_limit(120s)
   tab = open_page()
