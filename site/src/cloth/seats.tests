@@ -1,5 +1,5 @@
 import test_tabs { BrowserTab, css, wait }
-import ../helpers { open_page, seated }
+import ../helpers { change_seats, narration, open_page, seated }
 
 with test_tabs
 
@@ -62,4 +62,42 @@ test "a finger that rests on a child drags them, unless the touch is interrupted
   expect seated(tab)
     == if is_interrupted { "Ada Bert Cora Dev Edie Fred" } else { "Dev Bert Cora Ada Edie Fred" }
   expect tab.count(css(".carried, .seat [aria-pressed=true]")) == 0
+}
+
+// It's Tuesday at the nursery, and Bert has had pudding.
+fn open_for_hints() -> BrowserTab {
+  tab = open_page()
+  tab.set_frame_rate(2)
+  tab.store(:unsent, "pudding", `{"diaries":{"nursery":[[1,0,2,3,4,5],[1,0,2,3,4,5]]}}`)
+  tab
+}
+
+type Prelude = nothing | holding_the_child | holding_the_seat | holding_another | hint | lunch
+
+type Way = child_first | seat_first | drag_child | drag_seat
+
+test "whatever came before a hint, each way of changing places takes its advice" {
+  set_time_limit(120s)
+  tab = open_for_hints()
+  match each(Prelude.all) {
+    :nothing => {}
+    :holding_the_child => tab.press_in(place(5), "enter")
+    :holding_the_seat => tab.press_in(place(4), "enter")
+    :holding_another => tab.press_in(place(2), "enter")
+    :hint => tab.click("Hint")
+    :lunch => for label in ["Ring the bell", "Skip ahead", "Turn 3"] { tab.click(label) }
+  }
+
+  tab.click("Hint")
+  expect narration(tab) == "Perhaps Edie would be more comfortable in seat 4."
+  expect tab.count(css(".seat [aria-pressed=true]")) == 0
+  match each(Way.all) {
+    :child_first => change_seats(tab, 5, 4)
+    :seat_first => change_seats(tab, 4, 5)
+    :drag_child => tab.drag(place(5), place(4))
+    :drag_seat => tab.drag(place(4), place(5))
+  }
+
+  expect seated(tab) == "Bert Ada Cora Edie Dev Fred"
+  expect tab.count(css(".seat [aria-pressed=true]")) == 0
 }
