@@ -22,6 +22,11 @@ pub live stage = @played.stage
 // The child who has been picked up, by a press or a drag, to change places with another.
 pub var held: Seat? = none
 
+// Where a hint points: at the child in one seat, and the seat that would suit them better.
+pub data Hint { from: Seat, to: Seat }
+
+pub var hinted: Hint? = none
+
 // An answer to what the player just tried. It stays until their next move.
 pub var remark: Text? = none
 
@@ -49,6 +54,11 @@ pub live current_turn = if @turn_index is some(index) { @lunch.turns.get(index) 
 tested claim @lunch == @played.morning.lunch()
 tested claim @week.menus == @sampler.monday().menus
 tested claim if @held is some(seat) { not @is_playing and not @week.chairs[seat].is_absent }
+
+tested claim if @hinted is some(move) {
+  not @is_playing and not @week.chairs[move.from].is_absent and not @week.chairs[move.to].is_absent
+}
+
 tested claim if @revisited is some(index) { @stage == :over and index < @lunch.turns.size }
 
 pub fn look_back(index: Size) {
@@ -144,7 +154,7 @@ pub fn lay_table() {
 
 fn clear_cloth() {
   show_lunch.stop()
-  (@revisited, @held, @remark) = (none, none, none)
+  (@revisited, @held, @hinted, @remark) = (none, none, none, none)
 }
 
 // The day of the lunch on the cloth, or else of the last one that was served.
@@ -164,14 +174,14 @@ pub fn take_back(day: Size) {
   save()
 }
 
-// A hint picks the child up, so that one more press takes the advice.
+// Whoever was held is put down, so that the next two presses can take the advice.
 pub fn hint() {
   step = advice.advise(@week) else panic("someone can always have pudding until the table is empty")
   @held = none
   @remark = match step {
     :ring => "Everyone is sitting just as they should. Ring the bell."
     :change_seats(from, to) => {
-      @held = from
+      @hinted = Hint { from, to }
       "Perhaps {@week.chairs[from].child.name} would be more comfortable in seat {to + 1}."
     }
   }

@@ -94,17 +94,23 @@ test "a hint names a child and a seat, and then says when to ring" {
   tab = open_page()
   tab.click("Hint")
   expect narration(tab) == "Perhaps Bert would be more comfortable in seat 1."
-  tab.press_in("Ada, seat 1", "enter")
+  helpers.change_seats(tab, 2, 1)
   expect seated(tab) == "Bert Ada Cora Dev Edie Fred"
   tab.click("Hint")
   expect narration(tab) == "Everyone is sitting just as they should. Ring the bell."
 }
 
-test "pressing the child that a hint names, and then the seat, takes its advice" {
+test "pressing the child and the seat that a hint marks, in either order, takes its advice" {
+  set_time_limit(120s)
   tab = open_page()
-  for label in ["Hint", "Bert, seat 2", "Ada, seat 1"] { tab.click(label) }
+  tab.click("Hint")
+  expect tab.has_text("Bert, seat 2", "move Bert") and tab.has_text("Ada, seat 1", "to seat 1")
+  for label in each(["Bert, seat 2", "Ada, seat 1"], ["Ada, seat 1", "Bert, seat 2"]) {
+    tab.click(label)
+  }
+
   expect seated(tab) == "Bert Ada Cora Dev Edie Fred"
-  expect tab.count(css(".seat [aria-pressed=true]")) == 0
+  expect tab.count(css(".seat [aria-pressed=true], .hinted, .mark")) == 0
 }
 
 test "a whole week empties the table and finishes the motto, and Sunday's bell still rings" {

@@ -91,7 +91,9 @@ pub fn motto(tab: BrowserTab) -> Text? { tab.attribute(css(".motto"), "aria-labe
 pub fn follow_hints(tab: BrowserTab) {
   for _ in 0..6 {
     tab.click("Hint")
-    number = narration(tab).cut_text("in seat ").1 else return
+    said = narration(tab)
+    ["Perhaps", name, .., number] = said.split(' ').list() else return
+    tab.press_in(css(".seat button[aria-label^='{name},']"), "enter")
     tab.press_in(css(".seat button[aria-label*='seat {number[..1]}']"), "enter")
   }
 }

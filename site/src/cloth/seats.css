@@ -40,6 +40,22 @@ button[aria-pressed="true"], .target button { outline-color: #87222f; background
 .carried button { outline: none; background: none; cursor: grabbing; rotate: -4deg; filter: drop-shadow(0 0.4rem 0.25rem rgb(40 20 0 / 0.4)); }
 .absent button:enabled { cursor: not-allowed; }
 
+/* A hint's ring leaves the outline free, to show who is held or has the focus. */
+.hinted:not(.carried) button { box-shadow: inset 0 0 0 calc(0.6 * var(--stitch)) #24777a; }
+
+.mark {
+  position: absolute;
+  top: 0;
+  left: 50%;
+  translate: -50% -70%;
+  padding: 0 0.5em;
+  border-radius: 0.6em;
+  font: italic max(0.7rem, 3.4 * var(--stitch)) / 1.25 var(--font-sans);
+  color: #fffdf5;
+  white-space: nowrap;
+  background: #24777a;
+}
+
 /* On a phone, the list of turns has the ages. */
 @media (max-width: 32rem) {
   .age { display: none; }

@@ -68,6 +68,7 @@ pub view Seats() {
         class="seat"
         class.absent={chair.is_absent}
         class.carried={is_carried}
+        class.hinted={game.hinted?.from == seat or game.hinted?.to == seat}
         class.target={@target == seat and not is_carried and not chair.is_absent}
         x={corner.x}
         y={corner.y}
@@ -88,6 +89,8 @@ pub view Seats() {
           <Portrait child={chair.child} unpicked={game.unpicked(seat)}/>
           <span class="age">"aged {chair.child.age()}"</span>
           <span class="habit" id="habit-{seat}">{chair.child.habit.words}</span>
+          if game.hinted?.from == seat { <span class="mark">"move {chair.child.name}"</span> }
+          if game.hinted?.to == seat { <span class="mark">"to seat {seat + 1}"</span> }
         </button>
       </Pinned>
     }

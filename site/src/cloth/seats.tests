@@ -99,5 +99,39 @@ test "whatever came before a hint, each way of changing places takes its advice"
   }
 
   expect seated(tab) == "Bert Ada Cora Edie Dev Fred"
-  expect tab.count(css(".seat [aria-pressed=true]")) == 0
+  expect tab.count(css(".seat [aria-pressed=true], .hinted, .mark")) == 0
+}
+
+fn is_marked(tab: BrowserTab) -> Bool {
+  tab.count(css(".hinted")) == 2
+    and tab.count(css(".hinted .mark")) == 2
+    and tab.has_text(place(5), "move Edie")
+    and tab.has_text(place(4), "to seat 4")
+}
+
+test "a hint's marks stay while children are picked up and put down, or a turn is looked at" {
+  tab = open_for_hints()
+  for label in ["Ring the bell", "Skip ahead", "Hint"] { tab.click(label) }
+  for control in [place(5), place(5), place(2), place(1), "Turn 3"] {
+    tab.press_in(control, "enter")
+    expect is_marked(tab)
+  }
+}
+
+type Sequel = other_seats | bell | take_back | earlier_day | other_table | other_tab
+
+test "a hint's marks go when seats change, the bell rings, or another day or table is shown" {
+  tab = open_for_hints()
+  tab.click("Hint")
+  expect is_marked(tab)
+  match each(Sequel.all) {
+    :other_seats => change_seats(tab, 2, 3)
+    :bell => interrupt(tab, :bell)
+    :take_back => interrupt(tab, :take_back)
+    :earlier_day => tab.click("Take back Monday")
+    :other_table => interrupt(tab, :other_table)
+    :other_tab => interrupt(tab, :other_tab)
+  }
+
+  expect tab.count(css(".hinted, .mark")) == 0
 }
