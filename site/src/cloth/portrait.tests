@@ -1,7 +1,8 @@
 import test_tabs { BrowserTab, becomes_true, css, wait }
+import ../art/stitches { Floss, Stitch }
 import ../helpers {
-  change_seats, draws, follow_hints, motto, narration, open_at, open_on_tuesday, open_page, seated,
-  serve,
+  Arrow, arrow_in, change_seats, draws, follow_hints, motto, narration, open_at, open_on_tuesday,
+  open_page, seated, serve,
 }
 import ../rules/samplers { Sampler }
 
@@ -72,4 +73,37 @@ test "each seat draws its own child, and an empty one keeps their emblem" {
     expect draws(tab, button, if is_unpicked { emblem_on(child) } else { portrait(sampler, child) })
     expect tab.texts(css("{button} .habit")) == [child.habit.words]
   }
+}
+
+// Reads one color of stitches back out of the path that draws them.
+fn stitches_in(tab: BrowserTab, selector: Str, floss: Floss) -> List<Stitch> {
+  path = css("{selector} [stroke='{floss.color}'][d$='l.6 .6']")
+  if tab.count(path) == 0 { return [] }
+  strokes = tab.attribute(path, "d") else panic("that path is empty")
+  strokes.split('M').list()[1..].map(stroke => {
+    [some(x), some(y)] = stroke.cut('m').0.split(' ').list().map(word => word.to_int())
+      else panic("that isn't a stitch")
+    Stitch { x, y, floss }
+  })
+}
+
+// A pinafore hangs from two white straps, and an empty place has nothing but its emblem.
+fn arrow_at(tab: BrowserTab, number: Int) -> Arrow? {
+  child = ".seat button[aria-label*='seat {number}']"
+  dark = stitches_in(tab, child, :black) + stitches_in(tab, child, :purple)
+  if tab.count(css("{child} .holes")) == 1 { return arrow_in(dark) }
+  [left, right, .., hem] = stitches_in(tab, child, :white).sorted_by(it => (it.y, it.x))
+    else panic("that child has no pinafore")
+  arrow_in(dark.filter(it => left.x - 1 <= it.x <= right.x + 1 and left.y < it.y <= hem.y))
+}
+
+test "in the first puzzle, Bert's and Ada's arrows point where their sandwiches go" {
+  (left, right) = (Arrow { right: -1, down: 0, heads: 1 }, Arrow { right: 1, down: 0, heads: 1 })
+  tab = open_page()
+  change_seats(tab, 1, 2)
+  expect arrow_at(tab, 1) == left
+  change_seats(tab, 2, 6)
+  expect arrow_at(tab, 6) == right
+  change_seats(tab, 6, 3)
+  expect arrow_at(tab, 3) == left
 }
