@@ -1,10 +1,14 @@
+import json
 import test_tabs { BrowserTab, becomes_true, css, wait }
+import ../art/layout { Point }
 import ../art/stitches { Floss, Stitch }
 import ../helpers {
   Arrow, arrow_in, change_seats, draws, follow_hints, motto, narration, open_at, open_on_tuesday,
   open_page, seated, serve,
 }
+import ../reader { read_pinafore }
 import ../rules/samplers { Sampler }
+import ../rules/seating { Place }
 
 with test_tabs
 
@@ -87,12 +91,13 @@ fn stitches_in(tab: BrowserTab, selector: Str, floss: Floss) -> List<Stitch> {
   })
 }
 
-// A pinafore hangs from two white straps, and an empty place has nothing but its emblem.
+// A pinafore hangs from two white straps, and an unpicked child keeps nothing but the emblem.
 fn arrow_at(tab: BrowserTab, number: Int) -> Arrow? {
   child = ".seat button[aria-label*='seat {number}']"
-  dark = stitches_in(tab, child, :black) + stitches_in(tab, child, :purple)
+  kept = "{child} svg > .stitches"
+  dark = stitches_in(tab, kept, :black) + stitches_in(tab, kept, :purple)
   if tab.count(css("{child} .holes")) == 1 { return arrow_in(dark) }
-  [left, right, .., hem] = stitches_in(tab, child, :white).sorted_by(it => (it.y, it.x))
+  [left, right, .., hem] = stitches_in(tab, kept, :white).sorted_by(it => (it.y, it.x))
     else panic("that child has no pinafore")
   arrow_in(dark.filter(it => left.x - 1 <= it.x <= right.x + 1 and left.y < it.y <= hem.y))
 }
@@ -106,4 +111,61 @@ test "in the first puzzle, Bert's and Ada's arrows point where their sandwiches 
   expect arrow_at(tab, 6) == right
   change_seats(tab, 6, 3)
   expect arrow_at(tab, 3) == left
+}
+
+// The middle of a child, or of the empty chair.
+fn sitter_at(place: Place) -> Point {
+  if place == seating.seventh_place { return Point { x: 98.0, y: 24.0 } }
+  (x, y) = layout.seat_corner(place)
+  Point { x: F64(x + 20), y: F64(y + 20) }
+}
+
+// Whether no other quarter turn would be nearer.
+fn points_along(arrow: Arrow, from: Point, to: Point) -> Bool {
+  (right, down) = (to.x - from.x, to.y - from.y)
+  ahead = right * F64(arrow.right) + down * F64(arrow.down)
+  aside = right * F64(arrow.down) - down * F64(arrow.right)
+  ahead > aside.abs()
+}
+
+// Returns how many arrows there are.
+fn check_arrows(tab: BrowserTab) -> Int {
+  var arrows = 0
+  for seat, sitter in helpers.scene_on(tab).sitters {
+    some(:passes(_, steps) | :reaches(steps)) = read_pinafore(sitter.words) else continue
+    other = (seat + steps).floor_mod(7)
+    arrow = arrow_at(tab, seat + 1) else panic("that habit has no arrow")
+    expect points_along(arrow, sitter_at(seat), sitter_at(other))
+    expect points_along(arrow, layout.plate_at(seat), layout.plate_at(other))
+    expect arrow.heads == steps.abs()
+    arrows += 1
+  }
+
+  arrows
+}
+
+test "every child's arrow points to the place that they swap with, from every seat" {
+  set_time_limit(120s)
+  sampler = each(Sampler.all)
+  tab = open_at(sampler)
+  for shift in 0..6 {
+    order = json.encode(List.filled_by(6, seat => (seat + shift) % 6))
+    tab.store(:unsent, "pudding", `{"diaries":{"` + sampler.name + `":[` + order + `]}}`)
+    expect seated(tab).starts_with(sampler.monday().chairs[shift].child.name)
+    expect check_arrows(tab) >= 2
+  }
+}
+
+test "an arrow goes on pointing there while its child is unpicked, and afterward" {
+  set_time_limit(120s)
+  tab = open_at(each(Sampler.all))
+  for _ in 0..6 {
+    follow_hints(tab)
+    for label in ["Ring the bell", "Skip ahead"] { tab.click(label) }
+    expect check_arrows(tab) >= 2
+    tab.click("Skip ahead")
+    tab.click(css(".buttons .primary"))
+  }
+
+  expect tab.count(css(".holes")) == 6 and check_arrows(tab) >= 2
 }
