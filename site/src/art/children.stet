@@ -1,7 +1,7 @@
 // The charts for a child. In these, H is hair, S is skin and D is the dress, whose colors vary.
 import ../rules/samplers { Sampler }
-import ../rules/seating { Child, Height }
-import ./emblems { emblem }
+import ../rules/seating { Child, Height, Seat }
+import ./emblems { emblem_at }
 import ./lettering { lettered }
 import ./stitches { Floss, Stitch, charted, moved, width_of, without }
 import ./layout { seat_width }
@@ -118,11 +118,11 @@ pub fn dress_of(sampler: Sampler, child: Child) -> Floss {
 }
 
 // A child above their name, placed in a seat's box.
-pub fn portrait(sampler: Sampler, child: Child) -> List<Stitch> {
+pub fn portrait(sampler: Sampler, child: Child, seat: Seat) -> List<Stitch> {
   style = styles_at(sampler)[child.height]
   dress = dress_of(sampler, child)
   body = charted(dyed("{face}\n{pinafore}\n{skirt_and_legs(child.height)}", style, dress))
-  details = charted(dyed(hair_styles[style], style, dress)) + badge(child)
+  details = charted(dyed(hair_styles[style], style, dress)) + badge(child, seat)
   stood(without(body, details) + details, child.height) + name_of(sampler, child)
 }
 
@@ -134,14 +134,16 @@ pub fn name_of(sampler: Sampler, child: Child) -> List<Stitch> {
 // The eyes and mouth of a child who has had pudding, to go over their portrait.
 pub fn smile_of(child: Child) -> List<Stitch> { stood(moved(charted(smile), 0, 5), child.height) }
 
-pub fn emblem_on(child: Child) -> List<Stitch> { stood(badge(child), child.height) }
+pub fn emblem_on(child: Child, seat: Seat) -> List<Stitch> {
+  stood(badge(child, seat), child.height)
+}
 
-fn badge(child: Child) -> List<Stitch> { moved(emblem(child.habit), 5, 12) }
+fn badge(child: Child, seat: Seat) -> List<Stitch> { moved(emblem_at(child.habit, seat), 5, 12) }
 
 // A child comes out from the bottom up, back and forth along the rows. The smile goes last, and the
 // habit stays.
-pub fn unpicking_order(sampler: Sampler, child: Child) -> List<Stitch> {
-  rest = without(portrait(sampler, child), smile_of(child) + emblem_on(child))
+pub fn unpicking_order(sampler: Sampler, child: Child, seat: Seat) -> List<Stitch> {
+  rest = without(portrait(sampler, child, seat), smile_of(child) + emblem_on(child, seat))
   rest.sorted_by(stitch => (-stitch.y, if stitch.y % 2 == 0 { stitch.x } else { -stitch.x }))
     + smile_of(child)
 }
@@ -167,11 +169,11 @@ fn dyed(chart: Str, style: Height, dress: Floss) -> Text {
 }
 
 test "a child wears their own habit's emblem, whole and the right way round" {
-  sampler = each(Sampler.all)
+  (sampler, seat) = (each(Sampler.all), each(seating.seats))
   for chair in sampler.monday().chairs {
-    (worn, chart) = (emblem_on(chair.child), emblem(chair.child.habit))
+    (worn, chart) = (emblem_on(chair.child, seat), emblem_at(chair.child.habit, seat))
     expect worn == moved(chart, worn[0].x - chart[0].x, worn[0].y - chart[0].y)
-    sewn = portrait(sampler, chair.child)
+    sewn = portrait(sampler, chair.child, seat)
     expect sewn.filter(stitch => without([stitch], worn).is_empty()) == worn
   }
 }
@@ -179,8 +181,8 @@ test "a child wears their own habit's emblem, whole and the right way round" {
 test "every child fits their box, and is drawn taller than the one before" {
   sampler = each(Sampler.all)
   var last_eyes = feet_row
-  for chair in sampler.monday().chairs {
-    expect portrait(sampler, chair.child)
+  for seat, chair in sampler.monday().chairs {
+    expect portrait(sampler, chair.child, seat)
       .all(stitch => 0 <= stitch.x < seat_width and stitch.y >= 0)
     eyes = smile_of(chair.child)[0].y
     expect eyes < last_eyes

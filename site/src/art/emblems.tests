@@ -1,4 +1,4 @@
-import ./stitches { moved }
+import ../helpers { arrow_in }
 
 // What an emblem has to show, if its habit's words have that phrase. In the two about size, the
 // child is blue and the other is red.
@@ -9,7 +9,7 @@ const motifs: [(Str, Str); 11] = [
   ("smaller", "bb.... bb.... bb.... bb..rr bb..rr"),
   ("bigger", "....rr ....rr ....rr bb..rr bb..rr"),
   ("across", "....t.. tttttt. ....t.. ....... ..t.... .tttttt ..t...."),
-  ("reaches", "u..u"),
+  ("reaches", "u"),  // Its purple arrow is all that it has.
   ("fish", ".bbb.b bwbbb. .bbb.b"),
   ("their own", ".rr.rr. rrrrrrr rrrrrrr .rrrrr. ..rrr.. ...r..."),  // A heart.
   ("copies", ".g...g. ggg.ggg .g...g."),                             // Twins.
@@ -25,24 +25,19 @@ test "an emblem shows the one thing that its habit's words name" {
   habit = each(Habit.all)
   named = motifs.filter(((phrase, _)) => habit.words.contains(phrase))
   expect named.size == 1
-  expect motifs.filter(((_, motif)) => shows(emblem(habit), motif)) == named
+  for sewn in [emblem(habit)] + seating.seats.map(seat => emblem_at(habit, seat)) {
+    expect motifs.filter(((_, motif)) => shows(sewn, motif)) == named
+  }
 }
 
-fn row_of(sewn: [Stitch], y: Int) -> List<Int> {
-  sewn.filter(stitch => stitch.y == y).map(stitch => stitch.x)
-}
-
-// Reads the arrow, which is black or purple and has a head for each place.
 fn way_pointed(sewn: [Stitch]) -> Text? {
-  arrow = sewn.filter(stitch => stitch.floss is :black | :purple)
-  middle = ((try arrow.first()).y + (try arrow.last()).y) / 2
-  (barbs, shaft) = (row_of(arrow, middle - 1), row_of(arrow, middle))
-  distance = try ["", "two places "].get(barbs.size - 1)
-  if shaft.first() == barbs[0] - 1 { return "{distance}left" }
-  if shaft.last() == barbs[barbs.size - 1] + 1 { "{distance}right" } else { none }
+  arrow = try arrow_in(sewn)
+  expect arrow.down == 0
+  "{["", "two places "][arrow.heads - 1]}{if arrow.right < 0 { "left" } else { "right" }}"
 }
 
-test "an emblem's arrow points the way that its words say, and as far" {
+// cloth/portrait.tests has the arrows on the cloth.
+test "away from the table, an emblem's arrow points the way that its words say, and as far" {
   habit = each(Habit.all)
   ways: List<Text> = ["two places left", "two places right", "left", "right"]
   said = ways.first_where(way => habit.words.ends_with(way))

@@ -26,6 +26,13 @@ pub table seat_corner(seat: Seat) -> (Int, Int) {
   5 => (20, 16)
 }
 
+// The middle of whoever sits at a place, or of the seventh's empty chair.
+pub fn chair_at(place: Place) -> Point {
+  seat = Seat.of(place) else return Point { x: middle.x, y: 24.0 }
+  (x, y) = seat_corner(seat)
+  Point { x: F64(x + seat_width / 2), y: F64(y + seat_height / 2) }
+}
+
 // The seat whose box or plate a point is in.
 pub fn seat_under(point: Point) -> Seat? {
   seating.seats.first_where(seat => {

@@ -47,6 +47,11 @@ pub fn mirrored(stitches: [Stitch], width: Int) -> List<Stitch> {
   stitches.map(stitch => Stitch { ..stitch, x: width - 1 - stitch.x })
 }
 
+// Turns stitches a quarter clockwise, inside a square that's `width` wide.
+pub fn turned(stitches: [Stitch], width: Int) -> List<Stitch> {
+  stitches.map(stitch => Stitch { ..stitch, x: width - 1 - stitch.y, y: stitch.x })
+}
+
 // Leaves out the squares that `cover` has.
 pub fn without(stitches: [Stitch], cover: [Stitch]) -> List<Stitch> {
   covered = Set.of(cover.map(stitch => (stitch.x, stitch.y)))
@@ -85,4 +90,5 @@ pub fn needle_holes(stitches: [Stitch]) -> Text {
 expect charted(".r\nb") == [Stitch { x: 1, y: 0, floss: :red }, Stitch { x: 0, y: 1, floss: :blue }]
 expect without(charted("rrr"), charted(".b")) == charted("r.r")
 expect mirrored(charted("r"), 3) == charted("..r")
+expect turned(charted("rb"), 3) == charted("..r\n..b")
 expect needle_holes(charted("rr")) == "M0 0h0M1 0h0M0 1h0M1 1h0M2 0h0M2 1h0"

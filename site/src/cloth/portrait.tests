@@ -74,7 +74,9 @@ test "each seat draws its own child, and an empty one keeps their emblem" {
     child = chair.child
     button = ".seat button[aria-label^='{child.name},']"
     is_unpicked = tab.count(css("{button} .holes")) == 1
-    expect draws(tab, button, if is_unpicked { emblem_on(child) } else { portrait(sampler, child) })
+    seat = seated(tab).split(' ').list().find(child.name) else panic("that child has no seat")
+    sewn = if is_unpicked { emblem_on(child, seat) } else { portrait(sampler, child, seat) }
+    expect draws(tab, button, sewn)
     expect tab.texts(css("{button} .habit")) == [child.habit.words]
   }
 }

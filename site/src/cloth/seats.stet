@@ -86,7 +86,7 @@ pub view Seats() {
             if not (chair.is_absent or game.is_playing) { @drag.begin(seat, event.handle) }
           }
         >
-          <Portrait child={chair.child} unpicked={game.unpicked(seat)}/>
+          <Portrait child={chair.child} seat={seat} unpicked={game.unpicked(seat)}/>
           <span class="age">"aged {chair.child.age()}"</span>
           <span class="habit" id="habit-{seat}">{chair.child.habit.words}</span>
           if game.hinted?.from == seat { <span class="mark">"move {chair.child.name}"</span> }

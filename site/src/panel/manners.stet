@@ -32,7 +32,7 @@ pub view Manners(on.close) {
       <li>
         "On their turn, a child swaps plates if their habit says so, and nobody may refuse. Everyone faces the table, so "
         <b>"left is clockwise"</b>
-        ", the way the arrows point."
+        ", the way the arrows point. On the cloth, a pinafore’s arrow points to the place that it swaps with."
       </li>
       <li>
         "The seventh place is the exception. It takes no turn, and swaps only when it’s offered the sandwich of the day."
