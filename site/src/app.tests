@@ -1,5 +1,5 @@
 import test_tabs { css, open_tab, wait }
-import ./helpers { plates, seated }
+import ./helpers { open_on_phone, plates, seated }
 import ./panel/manners { small_print }
 import ./rules/seating { Habit }
 
@@ -78,14 +78,32 @@ test "a lunch plays to its end with the sound on" {
 }
 
 test "the page fits a phone, and can be played by tapping" {
-  tab = test_tabs.open_blank_tab()
-  tab.add_touch_screen()
-  tab.resize(360, 740)
-  tab.visit("/")
+  tab = open_on_phone(360, 740)
   tab.tap("Ada, seat 1")
   tab.tap("Cora, seat 3")
   expect seated(tab) == "Cora Bert Ada Dev Edie Fred"
   expect not tab.overflows_horizontally(css("html"))
+}
+
+test "a touch screen names each sandwich, and each coming day's pudding and price" {
+  set_time_limit(120s)
+  (width, height) = each((390, 800), (844, 390), (1180, 820))
+  tab = open_on_phone(width, height)
+  brought: List<Text> = ["sardine", "strawberry jam", "cheese", "egg", "plum jam", "cress"]
+  expect plates(tab)[..6] == brought
+  expect tab.texts(css(".turns .who small")) == brought.map(label => "brings {label}")
+  labels = tab.bounding_boxes(css(".filling"))
+  expect labels.all(label => labels.count(other => other.overlaps(label)) == 1)
+
+  for _ in ["before a tap", "after it"] {
+    expect tab.texts(css(".calendar .day")) == [
+      "Mon blancmange for strawberry jam", "Tue apple pie for cheese", "Wed blancmange for egg",
+      "Thu jam sponge for sardine", "Fri jam tart for cheese", "Sat jam roly-poly for cress",
+    ]
+    tab.tap(css(".calendar .day", showing: "Tue"))
+  }
+
+  expect not tab.overflows_horizontally(css("html, .calendar .day"))
 }
 
 test "every tooltip can be reached by keyboard, unless How to play says the same" {

@@ -92,6 +92,15 @@ pub fn open_page() -> BrowserTab {
   tab
 }
 
+pub fn open_on_phone(width: Int, height: Int) -> BrowserTab {
+  tab = test_tabs.open_blank_tab()
+  tab.add_touch_screen()
+  tab.resize(width, height)
+  tab.visit("/")
+  tab.set_frame_rate(4)
+  tab
+}
+
 pub fn choose(tab: BrowserTab, title: Str) { tab.click(css("[role=tab] span", text: title)) }
 
 pub fn open_at(sampler: Sampler) -> BrowserTab {

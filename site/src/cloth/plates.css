@@ -29,6 +29,6 @@
 .price.sandwich span { width: min-content; min-width: 3.6em; }
 
 @media (max-width: 32rem) {
-  .filling { display: none; }
+  .filling { top: 88%; font-size: calc(4.5 * var(--stitch)); line-height: 0.92; }
   .price { font-size: calc(4 * var(--stitch)); line-height: 1; }
 }

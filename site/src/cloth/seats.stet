@@ -67,6 +67,7 @@ pub view Seats() {
       <Pinned
         class="seat"
         class.absent={chair.is_absent}
+        class.on-left={seat >= seating.seat_count / 2}
         class.carried={is_carried}
         class.hinted={game.hinted?.from == seat or game.hinted?.to == seat}
         class.target={@target == seat and not is_carried and not chair.is_absent}

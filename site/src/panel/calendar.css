@@ -21,3 +21,13 @@ button.day:hover { background: rgb(241 232 211 / 0.12); }
 .today .day { box-shadow: 0 0 0 1px var(--wall), 0 0 0 3px var(--brass); }
 .day:focus-visible { outline-color: var(--chalk); }
 .patch { width: 2rem; height: auto; }
+
+/* A finger gets no tooltips, so each day's is written out. */
+.fare { display: none; line-height: 1.15; text-align: center; }
+.fare b { display: block; }
+
+@media (max-width: 60rem), (hover: none) {
+  ol { grid-template-columns: repeat(3, 1fr); }
+  .day { height: 100%; min-height: 5.3rem; }
+  .fare { display: block; }
+}

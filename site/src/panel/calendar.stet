@@ -23,6 +23,7 @@ pub view Calendar() {
           <div class="day" tabindex="0" data-tip="{menu.pudding.label}, for {menu.price.label}">
             <small>{day_names[day][..3]}</small>
             <Patch class="patch" sewn={dish(:pudding(menu.pudding))}/>
+            <small class="fare"><b>{menu.pudding.label}</b>" for {menu.price.label}"</small>
           </div>
         }
       </li>

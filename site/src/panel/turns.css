@@ -25,3 +25,10 @@ button.turn { background: var(--linen); opacity: 1; }
 button.idle { opacity: 0.55; }
 .turn.current { outline: 2px solid var(--brass); outline-offset: 1px; }
 .patch { width: 1.8rem; height: auto; }
+
+/* A finger gets no tooltips, and a phone's cloth has small labels. */
+.who small { display: none; font-size: 0.85rem; color: var(--faded); }
+
+@media (max-width: 60rem), (hover: none) {
+  .who small { display: block; }
+}

@@ -29,6 +29,7 @@ view Row(seat: Seat) {
     <span class="ordinal">"{seat + 1}"</span>
     <span class="who" data-tip={small_print(child.habit)}>
       <b>{child.name}</b>", {child.age()}, "<i>{child.habit.words}</i>
+      <small aria-hidden="true">"brings {brought.label()}"</small>
     </span>
     <span
       class="turn brought"
