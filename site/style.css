@@ -70,6 +70,18 @@ button:not(.plain, .primary, .link, [role="tab"]) {
   .room { grid-template-columns: minmax(0, 48rem); gap: 0.75rem; align-content: start; padding: 0.4rem; }
 }
 
+/* A phone on its side has the whole cloth on the left, where it stays while the panel scrolls. */
+@media (max-height: 32rem) and (min-width: 35rem) {
+  .room {
+    grid-template-columns: minmax(0, calc((100svh - 0.8rem) * 196 / 174)) minmax(21.5rem, 1fr);
+    gap: 0.6rem;
+    align-content: start;
+    padding: 0.4rem;
+  }
+
+  .cloth { position: sticky; top: 0.4rem; }
+}
+
 /* The food still travels, since that's how a lunch is read. Skip ahead passes over it. */
 @media (prefers-reduced-motion: reduce) {
   .cloth * { transition: none !important; animation: none !important; }

@@ -1,4 +1,4 @@
-import test_tabs { css, open_tab, wait }
+import test_tabs { BrowserTab, css, open_tab, wait }
 import ./helpers { open_on_phone, plates, seated }
 import ./panel/manners { small_print }
 import ./rules/seating { Habit }
@@ -104,6 +104,38 @@ test "a touch screen names each sandwich, and each coming day's pudding and pric
   }
 
   expect not tab.overflows_horizontally(css("html, .calendar .day"))
+}
+
+fn expect_lunch_in_view(tab: BrowserTab, width: Int, height: Int) {
+  boxes = tab.bounding_boxes(css(".cloth, .goal, .buttons button, .narration"))
+  expect boxes.size == 6
+  for box in boxes {
+    expect box.x >= 0.0 and box.x + box.width <= F64(width)
+    expect box.y >= 0.0 and box.y + box.height <= F64(height)
+    expect boxes.count(other => other.overlaps(box)) == 1
+  }
+
+  expect tab.bounding_box(css("html")).y == 0.0 and not tab.overflows_horizontally(css("html"))
+  expect tab.bounding_box(css(".cloth")).height > 0.65 * F64(height)
+}
+
+test "a phone on its side plays Monday with no scrolling" {
+  set_time_limit(120s)
+
+  // The second is what a browser's bars leave of the first.
+  (width, height) = each((844, 390), (844, 300), (667, 375))
+  tab = open_on_phone(width, height)
+  expect_lunch_in_view(tab, width, height)
+  for label in [
+    "Hint", "Ada, seat 1", "Bert, seat 2", "Ring the bell", "Skip ahead", "Skip ahead",
+    "On to Tuesday",
+  ] {
+    tab.tap(label)
+    expect_lunch_in_view(tab, width, height)
+  }
+
+  expect helpers.motto(tab) == "Motto: Always"
+  expect not tab.overflows_horizontally(css("[role=tablist]"))
 }
 
 test "every tooltip can be reached by keyboard, unless How to play says the same" {

@@ -1,7 +1,7 @@
 .stitches { fill: none; stroke-width: 0.43; stroke-linecap: round; }
 
 /* Crosses this small would wash out. */
-@media (max-width: 32rem) {
+@media (max-width: 32rem), (max-height: 32rem) {
   .stitches { stroke-width: 0.6; }
 }
 

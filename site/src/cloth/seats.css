@@ -56,10 +56,10 @@ button[aria-pressed="true"], .target button { outline-color: #87222f; background
   background: #24777a;
 }
 
-/* On a phone, the list of turns has the ages, and a hint's marks keep clear of the plates' labels. */
-@media (max-width: 32rem) {
+/* On a phone, the list of turns has the ages, and a hint's marks keep clear of other words. */
+@container (max-width: 31.2rem) {
   .age { display: none; }
   .habit { font-size: calc(4.5 * var(--stitch)); line-height: 0.92; }
-  .mark { left: 85%; }
+  .mark { left: 85%; translate: -50% -25%; }
   .on-left .mark { left: 15%; }
 }

@@ -13,3 +13,9 @@ footer { display: flex; justify-content: space-between; align-items: center; }
   header, .tables { order: -1; text-align: center; }
   .table, footer { padding: 0 0.4rem; }
 }
+
+/* On a phone's side, the title goes last, so that today's lunch is in view beside the cloth. */
+@media (max-height: 32rem) and (min-width: 35rem) {
+  aside { display: grid; gap: 0.4rem; }
+  header { order: 1; }
+}
