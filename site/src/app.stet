@@ -3,6 +3,9 @@ import ./drawer
 import ./game
 import ./panel/panel { Panel }
 import ./rules/sitting { Sitting }
+import ./speaker { BrowserSpeaker, Speaker }
+
+with Speaker = BrowserSpeaker {}
 
 // Nothing rings the bell or saves a week behind the game's back.
 claim never uses Sitting.ring except [game.ring]

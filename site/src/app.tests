@@ -67,7 +67,7 @@ test "the sound stays off once it's turned off" {
   expect not tab.is_checked("Sound")
 }
 
-test "a lunch plays to its end with the sound on" {
+test "a lunch plays to its end with the sound on, and the next starts after it's been off" {
   set_time_limit(120s)
   tab = open_tab("/")
   tab.set_frame_rate(4)
@@ -75,6 +75,8 @@ test "a lunch plays to its end with the sound on" {
   tab.click("Ring the bell")
   wait(20s)
   expect tab.is_visible("On to Tuesday")
+  for label in ["Sound", "Sound", "On to Tuesday", "Ring the bell"] { tab.click(label) }
+  expect tab.is_visible("Skip ahead")
 }
 
 test "the page fits a phone, and can be played by tapping" {

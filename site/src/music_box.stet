@@ -1,16 +1,20 @@
 // The page's sounds. Each sandwich has a note, so every seating plays its own tune.
-import browser
 import storage
 import ./rules/food { Food }
 import ./rules/lunch { Turn }
+import ./speaker { Speaker }
 
 live setting = storage.slot("pudding-sound", true)
 pub live is_on = @setting.value
 
-// A browser allows sound only after a click or a key press, so this is made for the first note.
-var audio: AudioContext? = none
-
 pub fn set_on(wanted: Bool) { @setting.set(wanted) }
+
+// The switch may be this tab's or another's.
+task hush {
+  run while not @is_on
+
+  Speaker.drop_all()
+}
 
 pub fn bell() {
   for delay in [0.0, 0.15, 0.3] {
@@ -43,16 +47,5 @@ table note_of(served: Food) -> Int {
 }
 
 fn pluck(semitones: Int, delay_seconds: F64, loudness: F64 = 0.1) {
-  if not @is_on { return }
-  if @audio is none and window.supports("AudioContext") { @audio = AudioContext() }
-  context = @audio else return
-  start = context.current_time + delay_seconds
-  tone = OscillatorNode(context, frequency: 440.0 * (2.0).pow(F64(semitones) / 12.0))
-  volume = GainNode(context)
-  volume.gain.set_value_at_time(loudness, start)
-  volume.gain.exponential_ramp_to_value_at_time(0.0005, start + 1.6)
-  tone.connect(volume)
-  volume.connect(context.destination)
-  tone.start(start)
-  tone.stop(start + 1.6)
+  if @is_on { Speaker.play(semitones, delay_seconds, loudness) }
 }
