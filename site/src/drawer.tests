@@ -153,8 +153,7 @@ test "whatever a tab does, a lunch that it hasn't seen is kept" {
   }
 }
 
-// A week is read back by playing it again, so a change to a child, a habit or a menu can cut short
-// the weeks that players have saved. These are real ones.
+// These are real saves, as the browser holds them. rules/samplers.tests has every other lunch.
 test "five finished weeks that were saved earlier still open as finished" {
   tab = open_page()
   diaries = [
@@ -168,4 +167,18 @@ test "five finished weeks that were saved earlier still open as finished" {
   tab.reload()
   expect tab.count(css("[role=tab] small", text: "emptied")) == 5
   expect motto(tab) == "Motto: Thank you for having had us"
+}
+
+test "a week at the Orchard opens on Wednesday, with Olive's and Ruth's puddings" {
+  tab = helpers.open_at(:orchard)
+  for (a, b) in [(1, 3), (4, 6)] { change_seats(tab, a, b) }
+  expect seated(tab) == "Olive Ned Mei Ruth Quinn Pip"
+  serve(tab)
+  tab.click("On to Tuesday")
+  for (a, b) in [(2, 6), (3, 5), (4, 5)] { change_seats(tab, a, b) }
+  expect seated(tab) == "Olive Pip Quinn Mei Ruth Ned"
+  serve(tab)
+  tab.reload()
+  expect tab.texts(css(".goal b")) == ["Wednesday."] and motto(tab) == "Motto: Tidy children"
+  expect tab.texts(css(".calendar i")) == ["Olive", "Ruth"]
 }

@@ -3,6 +3,7 @@ import browser
 
 pub port Speaker {
   play(semitones: Int, delay_seconds: F64, loudness: F64)
+
   // Ends every note for good, including those that are still to come.
   drop_all()
 }
