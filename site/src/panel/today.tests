@@ -75,6 +75,30 @@ test "one gesture on any control that takes back loses just one lunch, or else a
   expect lunches_served(tab) == if asks { 4 } else { 3 }
 }
 
+test "a double click on a day doesn't answer a question that opens under it" {
+  set_time_limit(120s)
+  tab = open_on_friday()
+  tab.resize(844, 390)
+  tab.click("Take back Tuesday")
+  wait(1s)
+  answer = tab.bounding_box("Go back")
+  tab.click("Cancel")
+  tab.scroll_by(css(".cloth"), 0.0, tab.bounding_box("Take back Tuesday").y - answer.y)
+  wait(1s)
+
+  tab.point_at("Take back Tuesday", 10.0, 15.0)
+  for pause in [each(100ms, 600ms, 900ms), 1s] {
+    tab.pointer_down()
+    tab.pointer_up()
+    wait(pause)
+  }
+
+  expect lunches_served(tab) == 4 and tab.is_visible(css("dialog"))
+  tab.pointer_down()
+  tab.pointer_up()
+  expect lunches_served(tab) == 1
+}
+
 test "presses of Take back that are a second apart each count" {
   tab = open_on_friday()
   for left in [3, 2, 1, 0] {
