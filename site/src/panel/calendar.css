@@ -1,5 +1,6 @@
 ol { display: grid; grid-template-columns: repeat(6, 1fr); gap: 0.35rem; margin: 0; padding: 0; list-style: none; }
 li { margin: 0; }
+.question { display: contents; }
 
 .day {
   display: grid;

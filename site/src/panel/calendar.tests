@@ -79,13 +79,13 @@ fn play_elsewhere(tab: BrowserTab, lunches: LunchCount) {
 fn go_back(day: Seat, counts: [LunchCount; 3]) {
   tab = open_page()
   play_elsewhere(tab, max(day + 1, counts[0]))
-  tab.click("Take back {day_names[day]}")
+  tab.press_in("Take back {day_names[day]}", "enter")
   expect tab.is_visible(css("dialog")) == (counts[0] > day + 1)
   for served in counts[1..] {
     play_elsewhere(tab, served)
     question = tab.texts(css("dialog")).first() else return
     agreed = question.words().list().filter_map(word => word.to_int())[0]
-    tab.click("Go back")
+    tab.press_in("Go back", "enter")
     is_covered = served <= day + 1 + agreed
     expect tab.count(css(".calendar button")) == if is_covered { min(day, served) } else { served }
     expect tab.is_visible(css("dialog")) == not is_covered

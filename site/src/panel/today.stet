@@ -3,9 +3,7 @@ import ../game
 import ../rules/food { Pudding }
 import ../rules/samplers { Sampler }
 import ../story
-
-// A little under a second, so that presses a second apart always count.
-const slowest_double_press_ms = 950.0
+import ./presses { comes_straight_after }
 
 fn narration() -> Text {
   if game.remark is some(remark) { return remark }
@@ -81,22 +79,17 @@ pub view Today() {
   </section>
 }
 
-// This goes by time and not by `click_count`, which not every browser keeps for a finger.
 view TakeBack() {
-  // When the last press that counted was made, unless the player has gone to another control since.
-  var counted_at: F64? = none
+  // The last press that counted, unless the player has gone to another control since.
+  var counted: PointerEvent? = none
 
-  fn press(at: F64) {
-    if @counted_at is some(earlier) and at - earlier <= slowest_double_press_ms { return }
-    @counted_at = at
+  fn press(click: PointerEvent) {
+    if @counted is some(earlier) and comes_straight_after(earlier, click) { return }
+    @counted = click
     if game.latest_day is some(day) { game.take_back(day) }
   }
 
-  <button
-    disabled={game.latest_day is none}
-    on.click={press(event.time_stamp)}
-    on.blur={@counted_at = none}
-  >
+  <button disabled={game.latest_day is none} on.click={press(event)} on.blur={@counted = none}>
     "Take back"
   </button>
 }
