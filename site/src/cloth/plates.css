@@ -28,7 +28,7 @@
 .price.sandwich { justify-content: start; text-align: left; }
 .price.sandwich span { width: min-content; min-width: 3.6em; }
 
-@container (max-width: 31.2rem) {
+@media (max-width: 32rem), (max-height: 32rem) {
   .filling { top: 88%; font-size: calc(4.5 * var(--stitch)); line-height: 0.92; }
   .price { font-size: calc(4 * var(--stitch)); line-height: 1; }
 }

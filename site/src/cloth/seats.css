@@ -57,7 +57,7 @@ button[aria-pressed="true"], .target button { outline-color: #87222f; background
 }
 
 /* On a phone, the list of turns has the ages, and a hint's marks keep clear of other words. */
-@container (max-width: 31.2rem) {
+@media (max-width: 32rem), (max-height: 32rem) {
   .age { display: none; }
   .habit { font-size: calc(4.5 * var(--stitch)); line-height: 0.92; }
   .mark { left: 85%; translate: -50% -25%; }
