@@ -49,7 +49,7 @@ fn arrow_of(habit: Habit) -> Arrow? {
     }
     :reaches_past => Arrow {
       steps: 2,
-      level: "....... ..u..u. .u..u.. u..u... .u..u.. ..u..u. .......",
+      level: "....... ..uu.uu .uu.uu. uu.uu.. .uu.uu. ..uu.uu .......",
       slanted: "....... .uuuu.. .u..... .u.uuuu .u.u... ...u... ...u...",
     }
     else => none

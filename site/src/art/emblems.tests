@@ -9,7 +9,7 @@ const motifs: [(Str, Str); 11] = [
   ("smaller", "bb.... bb.... bb.... bb..rr bb..rr"),
   ("bigger", "....rr ....rr ....rr bb..rr bb..rr"),
   ("across", "....t.. tttttt. ....t.. ....... ..t.... .tttttt ..t...."),
-  ("reaches", "u"),  // Its purple arrow is all that it has.
+  ("reaches", "u..u"),
   ("fish", ".bbb.b bwbbb. .bbb.b"),
   ("their own", ".rr.rr. rrrrrrr rrrrrrr .rrrrr. ..rrr.. ...r..."),  // A heart.
   ("copies", ".g...g. ggg.ggg .g...g."),                             // Twins.

@@ -31,4 +31,8 @@
 @media (max-width: 32rem), (max-height: 32rem) {
   .filling { top: 88%; font-size: calc(4.5 * var(--stitch)); line-height: 0.92; }
   .price { font-size: calc(4 * var(--stitch)); line-height: 1; }
+
+  /* These two are level with their seats' numbers. */
+  [data-place="2"] .filling { translate: -68% 0; }
+  [data-place="5"] .filling { translate: -32% 0; }
 }
