@@ -1,36 +1,5 @@
-import ./advice { Advice, advise }
 import ./diary { Diary }
-
-fn order_of(of: Week) -> List<Int> { of.chairs.map(chair => Int(chair.child.height)) }
-
-// Every seating that a player can reach today, found by making the player's own moves.
-fn every_seating(start: Week) -> List<Week> {
-  var found: List<Week> = [start], seen = Set.of([order_of(start)]), next = 0
-  while next < found.size {
-    for a in 0..seat_count {
-      for b in 0..a {
-        var moved = copy found[next]
-        if moved.swap_seats(a, b) and not seen.has(order_of(moved)) {
-          seen.add(order_of(moved))
-          found.push(moved)
-        }
-      }
-    }
-
-    next += 1
-  }
-
-  found
-}
-
-fn hints_lead_to_the_bell(take today: Week) -> Bool {
-  for _ in 0..5 {
-    some(:change_seats(from, to)) = advise(today) else break
-    expect today.swap_seats(from, to)
-  }
-
-  advise(today) == Advice.ring
-}
+import ./explorer { every_seating, hints_lead_to_the_bell, order_of }
 
 test "however a table is played, someone can always have pudding, and the hints find how" {
   set_time_limit(120s)
