@@ -50,7 +50,7 @@ pub fn draw_week(habits: [Habit],
 fn completed(days: [Day], edit rng: Rng) -> List<Day>? {
   last = days[days.size - 1]
   if days.size == seat_count {
-    is_varied = last.tomorrows.flat_map(orders_of).size >= fewest_orders
+    is_varied = Set.of(last.tomorrows.flat_map(orders_of)).size >= fewest_orders
     all_swap = seating.seats.all(height => days.any(day => day.can_swap[height]))
     return if is_varied and all_swap { days } else { none }
   }
