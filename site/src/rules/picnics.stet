@@ -1,0 +1,16 @@
+// The picnics. Each is a line of picnics.txt, which tools/find_picnics wrote and can add to.
+// Players have weeks saved at them, so never change, move or remove a line.
+import ./hamper { Hamper }
+
+const list: Str = embed "picnics.txt"
+const lines: List<Text> = list.lines().map(line => "{line}")
+
+pub const picnic_count: Size = lines.size
+
+pub type Picnic = Int where 1 <= it <= picnic_count
+
+pub fn all() -> List<Picnic> { List.filled_by(picnic_count, at => Picnic(at + 1)) }
+
+pub fn hamper_for(picnic: Picnic) -> Hamper {
+  hamper.unpacked(lines[picnic - 1]) else panic("the tests read every line")
+}
