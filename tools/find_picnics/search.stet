@@ -31,11 +31,7 @@ pub fn monday_wins(packed: Hamper) -> Int {
 }
 
 // Tries one Monday, which has to be won by `fewest` to `most` of its seatings.
-pub fn draw_week(habits: [Habit],
-  fewest: Int,
-  most: Int,
-  edit rng: Rng,
-) -> [Menu; seat_count]? {
+pub fn draw_week(habits: [Habit], fewest: Int, most: Int, edit rng: Rng) -> [Menu; seat_count]? {
   // They have no names yet, which makes them quicker to copy.
   children = try six(seating.seats.map(height => Child { name: "", height, habit: habits[height] }))
   menu = draw_menu(edit rng)

@@ -1,6 +1,9 @@
 // The charts for a child. In these, H is hair, S is skin and D is the dress, whose colors vary.
+import ../rules/hamper { Choice, Look }
+import ../rules/picnics
 import ../rules/samplers { Sampler }
 import ../rules/seating { Child, Height, Seat }
+import ../rules/venue { Venue }
 import ./emblems { emblem_at }
 import ./lettering { lettered }
 import ./stitches { Floss, Stitch, charted, moved, width_of, without }
@@ -105,7 +108,7 @@ const skin_colors: [Floss; 6] = [:peach, :peach, :tan, :umber, :peach, :tan]
 const dress_colors: [Floss; 6] = [:teal, :wine, :purple, :moss, :blue, :red]
 
 // The hair of each table's children, from the smallest to the biggest.
-table styles_at(sampler: Sampler) -> [Height; 6] {
+table styles_at(sampler: Sampler) -> [Choice; 6] {
   :nursery    => [0, 1, 2, 3, 4, 5]
   :schoolroom => [5, 4, 1, 2, 3, 0]
   :orchard    => [2, 5, 0, 1, 3, 4]
@@ -113,21 +116,29 @@ table styles_at(sampler: Sampler) -> [Height; 6] {
   :attic      => [4, 5, 1, 0, 3, 2]
 }
 
-pub fn dress_of(sampler: Sampler, child: Child) -> Floss {
-  dress_colors[(child.height + Int(sampler) * 5) % dress_colors.size]
+fn look_of(at: Venue, child: Child) -> Look {
+  match at {
+    :sampler(sampler) => {
+      style = styles_at(sampler)[child.height]
+      dress = (child.height + Int(sampler) * 5) % dress_colors.size
+      Look { hair_style: style, coloring: style, dress }
+    }
+    :picnic(picnic) => picnics.hamper_for(picnic).looks[child.height]
+  }
 }
+
+pub fn dress_of(at: Venue, child: Child) -> Floss { dress_colors[look_of(at, child).dress] }
 
 // A child above their name, placed in a seat's box.
-pub fn portrait(sampler: Sampler, child: Child, seat: Seat) -> List<Stitch> {
-  style = styles_at(sampler)[child.height]
-  dress = dress_of(sampler, child)
-  body = charted(dyed("{face}\n{pinafore}\n{skirt_and_legs(child.height)}", style, dress))
-  details = charted(dyed(hair_styles[style], style, dress)) + badge(child, seat)
-  stood(without(body, details) + details, child.height) + name_of(sampler, child)
+pub fn portrait(at: Venue, child: Child, seat: Seat) -> List<Stitch> {
+  look = look_of(at, child)
+  body = charted(dyed("{face}\n{pinafore}\n{skirt_and_legs(child.height)}", look))
+  details = charted(dyed(hair_styles[look.hair_style], look)) + badge(child, seat)
+  stood(without(body, details) + details, child.height) + name_of(at, child)
 }
 
-pub fn name_of(sampler: Sampler, child: Child) -> List<Stitch> {
-  name = lettered(child.name, dress_of(sampler, child))
+pub fn name_of(at: Venue, child: Child) -> List<Stitch> {
+  name = lettered(child.name, dress_of(at, child))
   moved(name, (seat_width - width_of(name)) / 2, feet_row + 2)
 }
 
@@ -142,8 +153,8 @@ fn badge(child: Child, seat: Seat) -> List<Stitch> { moved(emblem_at(child.habit
 
 // A child comes out from the bottom up, back and forth along the rows. The smile goes last, and the
 // habit stays.
-pub fn unpicking_order(sampler: Sampler, child: Child, seat: Seat) -> List<Stitch> {
-  rest = without(portrait(sampler, child, seat), smile_of(child) + emblem_on(child, seat))
+pub fn unpicking_order(at: Venue, child: Child, seat: Seat) -> List<Stitch> {
+  rest = without(portrait(at, child, seat), smile_of(child) + emblem_on(child, seat))
   rest.sorted_by(stitch => (-stitch.y, if stitch.y % 2 == 0 { stitch.x } else { -stitch.x }))
     + smile_of(child)
 }
@@ -161,31 +172,40 @@ fn stood(figure: [Stitch], height: Height) -> List<Stitch> {
   moved(figure, (seat_width - figure_width) / 2, feet_row + 1 - rows)
 }
 
-fn dyed(chart: Str, style: Height, dress: Floss) -> Text {
+fn dyed(chart: Str, look: Look) -> Text {
   chart
-    .replace("H", "{Char(hair_colors[style].symbol)}")
-    .replace("S", "{Char(skin_colors[style].symbol)}")
-    .replace("D", "{Char(dress.symbol)}")
+    .replace("H", "{Char(hair_colors[look.coloring].symbol)}")
+    .replace("S", "{Char(skin_colors[look.coloring].symbol)}")
+    .replace("D", "{Char(dress_colors[look.dress].symbol)}")
 }
 
 test "a child wears their own habit's emblem, whole and the right way round" {
-  (sampler, seat) = (each(Sampler.all), each(seating.seats))
-  for chair in sampler.monday().chairs {
+  (at, seat) = (each(venue.all()), each(seating.seats))
+  for chair in at.monday().chairs {
     (worn, chart) = (emblem_on(chair.child, seat), emblem_at(chair.child.habit, seat))
     expect worn == moved(chart, worn[0].x - chart[0].x, worn[0].y - chart[0].y)
-    sewn = portrait(sampler, chair.child, seat)
+    sewn = portrait(at, chair.child, seat)
     expect sewn.filter(stitch => without([stitch], worn).is_empty()) == worn
   }
 }
 
 test "every child fits their box, and is drawn taller than the one before" {
-  sampler = each(Sampler.all)
+  at = each(venue.all())
   var last_eyes = feet_row
-  for seat, chair in sampler.monday().chairs {
-    expect portrait(sampler, chair.child, seat)
+  for seat, chair in at.monday().chairs {
+    expect portrait(at, chair.child, seat)
       .all(stitch => 0 <= stitch.x < seat_width and stitch.y >= 0)
     eyes = smile_of(chair.child)[0].y
     expect eyes < last_eyes
     last_eyes = eyes
   }
+}
+
+test "the children at a picnic all look different, and unlike those at the next" {
+  picnic = each(picnics.all())
+  (here, next) = (Venue.picnic(picnic), Venue.picnic(picnic % picnics.picnic_count + 1))
+  children = here.monday().chairs.map(chair => chair.child)
+  expect Set.of(children.map(child => dress_of(here, child))).size == 6
+  expect Set.of(children.map(child => look_of(here, child).hair_style)).size == 6
+  expect children.any(child => portrait(here, child, 0) != portrait(next, child, 0))
 }

@@ -2,6 +2,7 @@
 import ./layout { cloth_height, cloth_width }
 import ./lettering { lettered }
 import ./stitches { Stitch, moved, width_of }
+import ../rules/venue
 
 const word_gap = 8
 
@@ -20,4 +21,10 @@ fn centered(words: [List<Stitch>], top: Int) -> List<List<Stitch>> {
   }
 
   placed
+}
+
+test "every motto fits between the corners of the border" {
+  sewn = sewn_words(each(venue.all()).motto())
+  expect sewn.size == 6
+  for word in sewn { expect word.all(stitch => 12 <= stitch.x < cloth_width - 12) }
 }

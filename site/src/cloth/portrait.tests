@@ -75,7 +75,12 @@ test "each seat draws its own child, and an empty one keeps their emblem" {
     button = ".seat button[aria-label^='{child.name},']"
     is_unpicked = tab.count(css("{button} .holes")) == 1
     seat = seated(tab).split(' ').list().find(child.name) else panic("that child has no seat")
-    sewn = if is_unpicked { emblem_on(child, seat) } else { portrait(sampler, child, seat) }
+    sewn = if is_unpicked {
+      emblem_on(child, seat)
+    } else {
+      portrait(:sampler(sampler), child, seat)
+    }
+
     expect draws(tab, button, sewn)
     expect tab.texts(css("{button} .habit")) == [child.habit.words]
   }
