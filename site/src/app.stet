@@ -2,6 +2,7 @@ import ./cloth/cloth { Cloth }
 import ./drawer
 import ./game
 import ./panel/panel { Panel }
+import ./picnic_drawer
 import ./rules/sitting { Sitting }
 import ./speaker { BrowserSpeaker, Speaker }
 
@@ -10,6 +11,7 @@ with Speaker = BrowserSpeaker {}
 // Nothing rings the bell or saves a week behind the game's back.
 claim never uses Sitting.ring except [game.ring]
 claim never uses drawer.keep except [game.save]
+claim never uses picnic_drawer.keep except [drawer.keep]
 
 view Page() {
   <main class="room dark" on.keydown.escape={game.put_down()}>

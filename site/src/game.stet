@@ -1,10 +1,12 @@
 // The table that's being played, and what the player is doing to it.
+import router
+import ./address
 import ./drawer
 import ./music_box
 import ./rules/advice
-import ./rules/samplers { Sampler }
 import ./rules/seating { Seat }
 import ./rules/sitting { Sitting }
+import ./rules/venue { Venue }
 
 const turn_ms = 1400.0
 const smile_ms = 2000.0
@@ -12,8 +14,12 @@ const unpicking_ms = 9000.0
 const sewing_ms = 2200.0
 const longest_frame_ms = 250.0
 
-pub var sampler = drawer.last_opened()
-var played = Sitting(drawer.week_at(drawer.last_opened()))
+fn first_venue() -> Venue {
+  if address.picnic() is some(picnic) { :picnic(picnic) } else { drawer.last_opened() }
+}
+
+pub var venue = first_venue()
+var played = Sitting(drawer.week_at(first_venue()))
 
 pub live week = @played.week
 pub live morning = @played.morning
@@ -28,7 +34,7 @@ pub data Hint { from: Seat, to: Seat }
 pub var hinted: Hint? = none
 
 // An answer to what the player just tried. It stays until their next move.
-pub var remark: Text? = none
+pub var remark: Text? = if address.is_mistaken() { "There is no such picnic." } else { none }
 
 // How much of the stage has gone by, from 0 to 1.
 pub var progress = 0.0
@@ -52,7 +58,7 @@ pub live current_turn = if @turn_index is some(index) { @lunch.turns.get(index) 
 
 // The rules about `played` are proved, on its type. These tie the other vars to it.
 tested claim @lunch == @played.morning.lunch()
-tested claim @week.menus == @sampler.monday().menus
+tested claim @week.menus == @venue.monday().menus
 tested claim if @held is some(seat) { not @is_playing and not @week.chairs[seat].is_absent }
 
 tested claim if @hinted is some(move) {
@@ -66,19 +72,29 @@ pub fn look_back(index: Size) {
   @revisited = if @revisited == index { none } else { index }
 }
 
-pub fn open(chosen: Sampler) {
-  if chosen == @sampler { return }
+pub fn open(chosen: Venue) {
+  if chosen == @venue { return }
   clear_cloth()
-  (@sampler, @played) = (chosen, Sitting(drawer.week_at(chosen)))
+  (@venue, @played) = (chosen, Sitting(drawer.week_at(chosen)))
   drawer.note_opened(chosen)
 }
 
-fn save() { drawer.keep(@sampler, @week) }
+task note_link_followed {
+  if address.picnic() is not none { drawer.note_opened(@venue) }
+}
+
+task keep_address {
+  restart on @venue, router.url
+
+  address.show(@venue)
+}
+
+fn save() { drawer.keep(@venue, @week) }
 
 task follow_other_tabs {
   restart on drawer.outside_changes
 
-  saved = drawer.week_at(@sampler)
+  saved = drawer.week_at(@venue)
   if saved != @week {
     clear_cloth()
     @played = Sitting(saved)

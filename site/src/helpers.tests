@@ -1,6 +1,8 @@
+import json
 import test_tabs { BrowserTab, css }
 import ./art/stitches { Floss, Stitch, rising_strokes }
 import ./reader { Scene, Sitter }
+import ./rules/picnics { Picnic }
 import ./rules/samplers { Sampler }
 
 // The children on the cloth, clockwise from the first seat.
@@ -85,8 +87,8 @@ pub fn change_seats(tab: BrowserTab, a: Int, b: Int) {
 }
 
 // The page is muted, since the simulated browser has no sound.
-pub fn open_page() -> BrowserTab {
-  tab = test_tabs.open_tab("/")
+pub fn open_page(address: Str = "/", browser: Str = "tab") -> BrowserTab {
+  tab = test_tabs.open_tab(address, browser: browser)
   tab.set_frame_rate(10)
   if tab.is_checked("Sound") { tab.click("Sound") }
   tab
@@ -133,6 +135,34 @@ pub fn follow_hints(tab: BrowserTab) {
     tab.press_in(css(".seat button[aria-label^='{name},']"), "enter")
     tab.press_in(css(".seat button[aria-label*='seat {number[..1]}']"), "enter")
   }
+}
+
+// Follows the hints to today's pudding, and goes on to the next day.
+pub fn win(tab: BrowserTab) {
+  follow_hints(tab)
+  serve(tab)
+  tab.click(css(".buttons .primary"))
+}
+
+pub fn today(tab: BrowserTab) -> Text { tab.texts(css(".goal b")).join("") }
+
+pub fn open_picnic(picnic: Picnic) -> BrowserTab { open_page(address: "/?picnic={picnic}") }
+
+pub fn is_at(tab: BrowserTab, picnic: Picnic) -> Bool {
+  names: List<Text> = seated(tab).split(' ').list().map(name => "{name}")
+  tab.address() == "/?picnic={picnic}"
+    and names.sorted() == picnics.hamper_for(picnic).children.map(child => child.name).sorted()
+}
+
+// A picnic's save, as the browser holds it, after this many puddings.
+pub fn save_after(picnic: Picnic, puddings: Int) -> Text {
+  entries = picnics.emptied_diary(picnic)[..puddings + 1]
+  `{"diary":` + json.encode(entries) + "}"
+}
+
+// Saves a picnic as another tab would.
+pub fn store_picnic(tab: BrowserTab, picnic: Picnic, puddings: Int, is_heard: Bool = true) {
+  tab.store(:unsent, "pudding-picnic/{picnic}", save_after(picnic, puddings), is_heard: is_heard)
 }
 
 // The tooltips that show as Tab goes from the top of the page to its last control.

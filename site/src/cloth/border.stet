@@ -6,9 +6,9 @@ import ../game
 import ./needlework { Needle, Stitches }
 
 pub view Motto() {
-  live words = sewn_words(game.sampler.motto)
+  live words = sewn_words(game.venue.motto())
   live finished = if game.is_day_done { game.week.day() } else { game.morning.day() }
-  live so_far = game.sampler.motto.split(' ').list()[..@finished].join(" ")
+  live so_far = game.venue.motto().split(' ').list()[..@finished].join(" ")
 
   <svg
     class="layer motto"

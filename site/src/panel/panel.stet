@@ -6,6 +6,7 @@ import ../game
 import ../music_box
 import ../rules/samplers { Sampler }
 import ../rules/seating { seat_count }
+import ../rules/venue { Venue }
 import ./calendar { Calendar }
 import ./manners { Manners }
 import ./today { Today }
@@ -23,11 +24,13 @@ pub view Panel() {
       id="tables"
       class="tables"
       aria-label="Tables"
-      items={Sampler.all}
-      selected={game.sampler}
+      items={Sampler.all.map(sampler => Venue.sampler(sampler))}
+      selected={game.venue}
       on.select={game.open(value)}
     >
-      view label(sampler) { <TableName sampler={sampler}/> }
+      view label(at) {
+        if at is :sampler(sampler) { <TableName sampler={sampler}/> }
+      }
     </tabs.Tabs>
     <tabs.Panel id="tables" class="table">
       <Today/>
@@ -52,7 +55,7 @@ pub view Panel() {
 }
 
 view TableName(sampler: Sampler) {
-  live left = seat_count - drawer.week_at(sampler).day()
+  live left = seat_count - drawer.week_at(:sampler(sampler)).day()
 
   <span>{sampler.title}</span>
   <small>

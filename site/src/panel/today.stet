@@ -1,7 +1,9 @@
 // Today's goal, the buttons that run a lunch, and a line about what's happening.
 import ../game
+import ../picnic_drawer
 import ../rules/food { Pudding }
 import ../rules/samplers { Sampler }
+import ../rules/venue { Venue }
 import ../story
 import ./presses { comes_straight_after }
 
@@ -12,7 +14,7 @@ fn narration() -> Text {
   }
 
   if game.current_turn is some(turn) { return story.of_turn(turn) }
-  if game.stage == :arranging { return story.of_morning(game.week, game.sampler.motto) }
+  if game.stage == :arranging { return story.of_morning(game.week, game.venue.motto()) }
   eater = game.lunch.eater else return story.of_failure(game.lunch)
   child = game.morning.chairs[eater].child
   match game.stage {
@@ -23,13 +25,15 @@ fn narration() -> Text {
 }
 
 // The main button does whatever comes next.
-type Step = ring | skip | next_day | next_table(Sampler)
+type Step = ring | skip | next_day | next_table(Venue)
 
 fn next_step() -> Step {
   if game.is_playing { return :skip }
   if game.is_day_done { return :next_day }
-  if game.week.is_emptied() and Sampler.all.get(Int(game.sampler) + 1) is some(next) {
-    return :next_table(next)
+  if game.week.is_emptied()
+      and game.venue is :sampler(sampler)
+      and Sampler.all.get(Int(sampler) + 1) is some(next) {
+    return :next_table(:sampler(next))
   }
 
   :ring
@@ -76,6 +80,9 @@ pub view Today() {
       <TakeBack/>
     </div>
     <p class="narration" role="status">{narration()}</p>
+    if picnic_drawer.has_failed {
+      <p class="alert danger" role="alert">"Your changes couldn’t be saved on this device."</p>
+    }
   </section>
 }
 

@@ -14,3 +14,11 @@ pub fn all() -> List<Picnic> { List.filled_by(picnic_count, at => Picnic(at + 1)
 pub fn hamper_for(picnic: Picnic) -> Hamper {
   hamper.unpacked(lines[picnic - 1]) else panic("the tests read every line")
 }
+
+// Reads a number in plain digits, with no sign, spaces or leading zeros.
+pub fn numbered(text: Str) -> Picnic? {
+  claim every picnic: Picnic { (result == picnic) == (text == "{picnic}") }
+
+  picnic = try Picnic.of(try text.to_int())
+  if text == "{picnic}" { picnic } else { none }
+}

@@ -90,3 +90,14 @@ test "a whole week that was saved at each picnic opens in full" {
   opened = diary.replayed(hamper_for(picnic).monday(), emptied_diary(picnic))
   expect opened.is_emptied() and seals.lines()[picnic - 1].ends_with(" {lunches_of(opened)}")
 }
+
+test "only 1 to 200, in plain digits, name a picnic" {
+  for picnic in all() { expect numbered("{picnic}") == picnic }
+
+  for text in [
+    "0", "201", "4.5", "jam", "", "-1", "+7", " 7", "7 ", "007", "7.0", "1e2", "0x10", "1_0", "٧",
+    "18446744073709551617",
+  ] {
+    expect numbered(text) is none
+  }
+}

@@ -1,0 +1,72 @@
+// Where the picnics' weeks are kept. The browser's storage has no lock, so each has its own key,
+// and a save at one can't undo another tab's save at another.
+import json { Json }
+import page { Storage }
+import storage
+import ./rules/diary { Diary }
+import ./rules/picnics { Picnic }
+import ./rules/week { Week }
+
+const prefix = "pudding-picnic/"
+
+pub fn key_of(picnic: Picnic) -> Text { "{prefix}{picnic}" }
+
+data Saved { diary: Diary }
+Saved is Json { is_saved = true }
+
+fn diary_in(stored: Text?) -> Diary? { (try json.try_decode<Saved>(try stored)).diary }
+
+// `stored` is the text as this tab last saw it, and `unsaved` is a later week that wouldn't go in.
+data Kept { stored: Text?, unsaved: Diary? = none }
+
+fn Kept.diary(self) -> Diary { @unsaved else diary_in(@stored) else [] }
+
+// Picnic 1 is first.
+var kept = picnics.all().map(picnic => Kept { stored: Storage.get(:unsent, key_of(picnic)) })
+
+// This goes up whenever another tab saves, or a save that a crash took comes back.
+pub var outside_changes = 0
+
+pub live has_failed = @kept.any(it => it.unsaved is not none)
+
+live other_tabs = storage.watch(prefix, on.outside_change: catch_up())
+
+// Takes in whatever has been saved elsewhere, whether or not this tab heard of it.
+pub fn catch_up() {
+  for picnic in picnics.all() {
+    stored = Storage.get(:unsent, key_of(picnic))
+    if stored == @kept[picnic - 1].stored { continue }
+    @kept[picnic - 1] = Kept { stored }
+    @outside_changes += 1
+  }
+}
+
+pub fn week_at(picnic: Picnic) -> Week {
+  diary.replayed(picnics.hamper_for(picnic).monday(), @kept[picnic - 1].diary())
+}
+
+// If another tab has served a lunch that this one hasn't seen, its week stays, and arrives here as
+// an outside change.
+pub fn keep(picnic: Picnic, played: Week) {
+  seen = diary_in(@kept[picnic - 1].stored) else []
+  catch_up()
+  saved = diary_in(@kept[picnic - 1].stored) else []
+  @kept[picnic - 1].unsaved = diary.updated(saved, seen, diary.written(played))
+
+  // There may be room by now for a week that wouldn't go in before.
+  for waiting in picnics.all() {
+    entries = @kept[waiting - 1].unsaved else continue
+    text = json.encode(Saved { diary: entries })
+    if store(waiting, text) { @kept[waiting - 1] = Kept { stored: text } }
+  }
+}
+
+// Text that can't be read is set aside first. Returns false if the storage is full or refused.
+fn store(picnic: Picnic, text: Str) -> Bool {
+  claim before Storage.set(_, key, _) { key == key_of(picnic) or key == "{key_of(picnic)}.unread" }
+
+  stored = Storage.get(:unsent, key_of(picnic))
+  is_unreadable = stored is not none and diary_in(stored) is none
+  if is_unreadable and not Storage.set(:unsent, "{key_of(picnic)}.unread", stored) { return false }
+  Storage.set(:unsent, key_of(picnic), text)
+}
