@@ -51,6 +51,8 @@ button:not(.plain, .primary, .link, [role="tab"]) {
   user-select: none;
 }
 
+.cloth.picnic { background: #deebc3; }
+
 /* Each layer is painted separately, so that a moving sandwich doesn't repaint every stitch. */
 .layer {
   position: absolute;

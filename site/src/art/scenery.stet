@@ -128,9 +128,13 @@ fn left_border() -> List<Stitch> {
 }
 
 fn laid_table() -> List<Stitch> {
-  var sewn = ring(layout.middle, layout.table_radius, :brown)
+  ring(layout.middle, layout.table_radius, :brown)
     + ring(layout.middle, layout.table_radius - 1.0, :crust)
+    + plates()
+}
 
+pub fn plates() -> List<Stitch> {
+  var sewn = List<Stitch>()
   for place in 0..place_count {
     sewn.append(ring(layout.plate_at(place), layout.plate_radius, :sky))
   }
@@ -138,7 +142,7 @@ fn laid_table() -> List<Stitch> {
   sewn
 }
 
-fn ring(center: Point, radius: F64, floss: Floss) -> List<Stitch> {
+pub fn ring(center: Point, radius: F64, floss: Floss) -> List<Stitch> {
   var sewn = List<Stitch>()
   for y in 0..cloth_height {
     for x in 0..cloth_width {

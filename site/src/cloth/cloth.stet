@@ -3,7 +3,7 @@ import ../art/scenery
 import ../art/stitches { charted }
 import ../game
 import ./border { Motto }
-import ./linen { Linen }
+import ./linen { Linen, PicnicNumber }
 import ./needlework { Patch }
 import ./pinned { Pinned }
 import ./plates { Plates, Price }
@@ -11,8 +11,11 @@ import ./seats { Seats }
 import ./trails { Trails }
 
 pub view Cloth() {
-  <section class="cloth" aria-label="The cloth">
-    <Linen/>
+  live is_picnic = game.venue is :picnic(_)
+
+  <section class="cloth" class.picnic={@is_picnic} aria-label="The cloth">
+    <Linen is_picnic={@is_picnic}/>
+    if game.venue is :picnic(picnic) { <PicnicNumber picnic={picnic}/> }
     <Motto/>
     <Price menu={game.lunch.first.menu}/>
     <Trails/>

@@ -107,3 +107,17 @@ test "every lunch of a week goes as the cloth says, and each habit is seen to sw
     expect sitter.is_unpicked and swappers.any(name => name.starts_with(sitter.name))
   }
 }
+
+test "every lunch of a week at a picnic goes as the cloth says" {
+  set_time_limit(240s)
+  tab = helpers.open_picnic(148)
+  _ = review_lunch(tab)
+  for tomorrow in ["Tuesday", "Wednesday", "Thursday", "Friday", "Saturday", "Sunday"] {
+    follow_hints(tab)
+    expect tab.has_text(css(".goal"), goal_for(scene_on(tab)))
+    _ = review_lunch(tab)
+    tab.click("On to {tomorrow}")
+  }
+
+  expect scene_on(tab).sitters.all(sitter => sitter.is_unpicked)
+}

@@ -1,10 +1,12 @@
-// The cloth's bottom layer. It never changes, so the browser paints it once.
+// The cloth's bottom layer. It never changes during a week, so the browser paints it once.
 import ../art/layout { cloth_height, cloth_width }
+import ../art/meadow
 import ../art/scenery
+import ../rules/picnics { Picnic }
 import ../rules/seating { place_count }
 import ./needlework { Stitches }
 
-pub view Linen() {
+pub view Linen(is_picnic: Bool) {
   <svg class="layer" viewBox="0 0 {cloth_width} {cloth_height}" aria-hidden="true">
     <defs>
       <pattern id="weave" width="1" height="1" patternUnits="userSpaceOnUse">
@@ -16,6 +18,11 @@ pub view Linen() {
           stroke-width="0.2"
         />
       </pattern>
+      <pattern id="gingham" x="2" y="2" width="8" height="8" patternUnits="userSpaceOnUse">
+        <rect width="8" height="8" fill="#fffaf0"/>
+        <rect width="4" height="8" fill="#d8404a" fill-opacity="0.16"/>
+        <rect width="8" height="4" fill="#d8404a" fill-opacity="0.16"/>
+      </pattern>
       <filter id="slubs" x="0" y="0" width="1" height="1">
         <feTurbulence type="fractalNoise" baseFrequency="0.03 1.1" result="weft"/>
         <feTurbulence type="fractalNoise" baseFrequency="1.1 0.03" seed="7"/>
@@ -23,10 +30,31 @@ pub view Linen() {
         <feColorMatrix values="0 0 0 0 .25  0 0 0 0 .16  0 0 0 0 .06  .5 0 0 0 -.17"/>
       </filter>
     </defs>
+    if is_picnic { <Rug/> }
     <rect width="100%" height="100%" filter="url(#slubs)"/>
     <rect width="100%" height="100%" fill="url(#weave)"/>
-    <Stitches sewn={scenery.scenery()}/>
+    <Stitches sewn={if is_picnic { meadow.meadow() } else { scenery.scenery() }}/>
     for place in 0..place_count { <Arrow between={F64(place) + 0.5}/> }
+  </svg>
+}
+
+// A round of gingham, under plain plates that keep the food easy to see.
+view Rug() {
+  <circle cx={layout.middle.x} cy={layout.middle.y} r={layout.table_radius} fill="url(#gingham)"/>
+  for place in 0..place_count {
+    at = layout.plate_at(place)
+    <circle cx={at.x} cy={at.y} r={layout.plate_radius} fill="#eadfc6"/>
+  }
+}
+
+pub view PicnicNumber(picnic: Picnic) {
+  <svg
+    class="layer picnic-number"
+    viewBox="0 0 {cloth_width} {cloth_height}"
+    role="img"
+    aria-label="Picnic {picnic}"
+  >
+    <Stitches sewn={meadow.label(picnic)}/>
   </svg>
 }
 

@@ -18,3 +18,15 @@ test "the seven arrows point clockwise, as How to play says" with test_tabs {
     expect right * angle.sin() - down * angle.cos() > 0.99 * right.hypot(down)
   }
 }
+
+test "a picnic has its own cloth, with its number on it, and a table has neither" with test_tabs {
+  picnic: picnics.Picnic = each(1, 58, 200)
+  tab = helpers.open_picnic(picnic)
+  expect tab.name_of(css(".picnic-number")) == "Picnic {picnic}"
+  expect helpers.draws(tab, ".picnic-number", meadow.label(picnic))
+  expect tab.count(css(".cloth.picnic [fill='url(#gingham)']")) == 1
+  expect helpers.draws(tab, ".layer", meadow.meadow())
+  helpers.choose(tab, "Orchard")
+  expect tab.count(css(".picnic, .picnic-number, [fill='url(#gingham)']")) == 0
+  expect helpers.draws(tab, ".layer", scenery.scenery())
+}
