@@ -17,6 +17,9 @@
 
 dialog { color: var(--chalk); background: var(--wall); }
 
+/* So the lunch is still in view once a picnic has been chosen. */
+:root:has(.basket) { overflow: hidden; }
+
 .room {
   display: grid;
   grid-template-columns: minmax(0, max(36rem, (100dvh - 2rem) * 196 / 174)) 24.5rem;

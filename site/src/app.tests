@@ -2,6 +2,7 @@ import test_tabs { BrowserTab, css, open_tab, wait }
 import ./helpers { open_on_phone, plates, seated }
 import ./panel/manners { small_print }
 import ./rules/seating { Habit }
+import ./rules/picnics
 
 with test_tabs
 
@@ -150,4 +151,29 @@ test "every tooltip can be reached by keyboard, unless How to play says the same
   known = helpers.tips_by_keyboard(tab) + Habit.all.map(habit => "{small_print(habit)}")
   others = known.map(tip => ":not([data-tip='{tip}'])").join("")
   expect tab.count(css("[data-tip]")) > 0 and tab.count(css("[data-tip]{others}")) == 0
+}
+
+test "a phone chooses the last picnic from the basket and wins its Monday, either way up" {
+  set_time_limit(120s)
+  (width, height) = each((390, 800), (844, 390), (667, 375), (320, 640))
+  tab = open_on_phone(width, height)
+  tab.tap(css("button.picnics"))
+  expect not tab.overflows_horizontally(css("html, .basket, .basket .all, .basket button"))
+  tab.scroll_by(css(".basket header"), 0.0, 300.0)
+  tab.tap("Picnic 200, untouched")
+  expect helpers.is_at(tab, 200)
+  expect tab.texts(css(".turns .who small")) == plates(tab)[..6].map(label => "brings {label}")
+  expect tab.texts(css(".calendar .fare"))
+    == picnics.hamper_for(200).menus.map(menu => "{menu.pudding.label} for {menu.price.label}")
+
+  for _ in 0..12 {
+    expect not tab.overflows_horizontally(css("html, .choices, .calendar .day"))
+    if width > height { expect_lunch_in_view(tab, width, height) }
+    if helpers.today(tab) == "Tuesday." { break }
+    if tab.is_enabled("Hint") { tab.tap("Hint") }
+    if tab.count(css(".hinted")) == 0 { tab.tap(css(".buttons .primary")) }
+    for mark in tab.texts(css(".mark")) { tab.tap(css(".seat button", showing: mark)) }
+  }
+
+  expect helpers.today(tab) == "Tuesday." and tab.count(css(".holes")) == 1
 }

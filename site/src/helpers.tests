@@ -105,6 +105,13 @@ pub fn open_on_phone(width: Int, height: Int) -> BrowserTab {
 
 pub fn choose(tab: BrowserTab, title: Str) { tab.click(css("[role=tab] span", text: title)) }
 
+pub fn open_basket(tab: BrowserTab) { tab.click(css("button.picnics")) }
+
+pub fn choose_picnic(tab: BrowserTab, picnic: Picnic) {
+  open_basket(tab)
+  tab.click(css("#picnic-{picnic}"))
+}
+
 pub fn open_at(sampler: Sampler) -> BrowserTab {
   tab = open_page()
   choose(tab, sampler.title)

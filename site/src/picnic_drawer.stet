@@ -5,6 +5,7 @@ import page { Storage }
 import storage
 import ./rules/diary { Diary }
 import ./rules/picnics { Picnic }
+import ./rules/progress { Progress, progress_at }
 import ./rules/week { Week }
 
 const prefix = "pudding-picnic/"
@@ -17,12 +18,19 @@ Saved is Json { is_saved = true }
 fn diary_in(stored: Text?) -> Diary? { (try json.try_decode<Saved>(try stored)).diary }
 
 // `stored` is the text as this tab last saw it, and `unsaved` is a later week that wouldn't go in.
-data Kept { stored: Text?, unsaved: Diary? = none }
+// `reached` is kept so that a move needn't play all 200 weeks again.
+data Kept { stored: Text?, unsaved: Diary?, reached: Progress }
+
+fn Kept.new(picnic: Picnic, stored: Text?, unsaved: Diary? = none) -> Kept {
+  Kept { stored, unsaved, reached: progress_at(picnic, unsaved else diary_in(stored) else []) }
+}
 
 fn Kept.diary(self) -> Diary { @unsaved else diary_in(@stored) else [] }
 
 // Picnic 1 is first.
-var kept = picnics.all().map(picnic => Kept { stored: Storage.get(:unsent, key_of(picnic)) })
+var kept = picnics.all().map(picnic => Kept(picnic, Storage.get(:unsent, key_of(picnic))))
+
+pub live progress = @kept.map(it => it.reached)
 
 // This goes up whenever another tab saves, or a save that a crash took comes back.
 pub var outside_changes = 0
@@ -36,7 +44,7 @@ pub fn catch_up() {
   for picnic in picnics.all() {
     stored = Storage.get(:unsent, key_of(picnic))
     if stored == @kept[picnic - 1].stored { continue }
-    @kept[picnic - 1] = Kept { stored }
+    @kept[picnic - 1] = Kept(picnic, stored)
     @outside_changes += 1
   }
 }
@@ -50,14 +58,15 @@ pub fn week_at(picnic: Picnic) -> Week {
 pub fn keep(picnic: Picnic, played: Week) {
   seen = diary_in(@kept[picnic - 1].stored) else []
   catch_up()
-  saved = diary_in(@kept[picnic - 1].stored) else []
-  @kept[picnic - 1].unsaved = diary.updated(saved, seen, diary.written(played))
+  stored = copy @kept[picnic - 1].stored
+  latest = diary.updated(diary_in(stored) else [], seen, diary.written(played))
+  @kept[picnic - 1] = Kept(picnic, stored, unsaved: latest)
 
   // There may be room by now for a week that wouldn't go in before.
   for waiting in picnics.all() {
     entries = @kept[waiting - 1].unsaved else continue
     text = json.encode(Saved { diary: entries })
-    if store(waiting, text) { @kept[waiting - 1] = Kept { stored: text } }
+    if store(waiting, text) { @kept[waiting - 1] = Kept(waiting, text) }
   }
 }
 
