@@ -2,7 +2,7 @@
 import ../game
 import ../picnic_drawer
 import ../rules/food { Pudding }
-import ../rules/samplers { Sampler }
+import ../rules/progress { next_venue }
 import ../rules/venue { Venue }
 import ../story
 import ./presses { comes_straight_after }
@@ -30,10 +30,8 @@ type Step = ring | skip | next_day | next_table(Venue)
 fn next_step() -> Step {
   if game.is_playing { return :skip }
   if game.is_day_done { return :next_day }
-  if game.week.is_emptied()
-      and game.venue is :sampler(sampler)
-      and Sampler.all.get(Int(sampler) + 1) is some(next) {
-    return :next_table(:sampler(next))
+  if game.week.is_emptied() and next_venue(game.venue, picnic_drawer.progress) is some(next) {
+    return :next_table(next)
   }
 
   :ring

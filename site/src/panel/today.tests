@@ -1,5 +1,6 @@
 import test_tabs { BrowserTab, css, wait }
 import ../helpers { change_seats, motto, open_on_tuesday, open_page, seated, serve }
+import ../rules/picnics
 
 with test_tabs
 
@@ -112,4 +113,48 @@ test "a lunch that's rung straight after Take back can be taken back at once" {
   tab = open_on_friday()
   for label in ["Take back", "Ring the bell", "Take back"] { tab.click(label) }
   expect lunches_served(tab) == 3 and tab.is_visible("Ring the bell")
+}
+
+test "the first picnic is emptied by following the hints, and Next table opens the second" {
+  set_time_limit(120s)
+  tab = open_page()
+  helpers.choose_picnic(tab, 1)
+  expect helpers.is_at(tab, 1) and helpers.today(tab) == "Monday."
+  expect tab.count(css(".seat")) == 6 and tab.name_of(css(".picnic-number")) == "Picnic 1"
+  for label in ["Ring the bell", "Skip ahead"] { tab.click(label) }
+
+  expect tab.count(css(".holes")) == 0 and tab.is_visible("Ring the bell")
+  for _ in 0..6 { helpers.win(tab) }
+
+  expect tab.count(css(".holes")) == 6
+  expect motto(tab) == "Motto: Kindly leave only a flattened patch"
+  expect tab.texts(css("button.picnics")) == ["Picnics 1 emptied"]
+  tab.click("Next table")
+  expect helpers.is_at(tab, 2) and helpers.today(tab) == "Monday."
+}
+
+fn open_emptied(address: Str, emptied: [picnics.Picnic]) -> BrowserTab {
+  tab = open_page()
+  attic = "[[3,2,1,0,4,5],[3,2,5,0,4,1],[3,1,2,0,4,5],[3,2,1,0,4,5],[3,0,1,2,4,5],[3,0,1,2,4,5],[3,0,1,2,4,5]]"
+  tab.store(:unsent, "pudding", `{"last_opened":"attic","diaries":{"attic":` + attic + `}}`)
+  for picnic in emptied { helpers.store_picnic(tab, picnic, 6, is_heard: false) }
+
+  tab.visit(address)
+  expect helpers.today(tab) == "Sunday."
+  tab
+}
+
+test "with picnics 200, 1 and 2 emptied, Next table opens 3 from the last, and from the Attic" {
+  tab = open_emptied(each("/?picnic=200", "/"), [200, 1, 2])
+  tab.click("Next table")
+  expect helpers.is_at(tab, 3)
+}
+
+test "with all the picnics emptied, the button rings the bell" {
+  set_time_limit(120s)
+  tab = open_emptied(each("/?picnic=77", "/"), picnics.all())
+  expect tab.texts(css("button.picnics")) == ["Picnics 200 emptied"]
+  for label in ["Ring the bell", "Skip ahead"] { tab.click(label) }
+
+  expect helpers.narration(tab) == "It was a very quiet lunch."
 }
