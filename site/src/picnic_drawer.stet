@@ -10,7 +10,14 @@ import ./rules/week { Week }
 
 const prefix = "pudding-picnic/"
 
-pub fn key_of(picnic: Picnic) -> Text { "{prefix}{picnic}" }
+fn key_of(picnic: Picnic) -> Text { "{prefix}{picnic}" }
+
+// So whatever `store` writes for one picnic, it isn't another's week, or the five tables'.
+pub proof fn keys_are_apart(one: Picnic, other: Picnic) {
+  claim one == other or key_of(one) != key_of(other)
+  claim "{key_of(one)}.unread" != key_of(other)
+  claim key_of(one) != "pudding" and "{key_of(one)}.unread" != "pudding"
+}
 
 data Saved { diary: Diary }
 Saved is Json { is_saved = true }
