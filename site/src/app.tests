@@ -177,3 +177,20 @@ test "a phone chooses the last picnic from the basket and wins its Monday, eithe
 
   expect helpers.today(tab) == "Tuesday." and tab.count(css(".holes")) == 1
 }
+
+test "the tables and Picnics stay in one row on a phone, even when all are emptied" {
+  set_time_limit(120s)
+  tab = open_on_phone(390, 800)
+  tab.store(:unsent, "pudding", helpers.five_emptied_tables())
+  for picnic in picnics.all() { helpers.store_picnic(tab, picnic, 6, is_heard: false) }
+
+  tab.visit("/?picnic=200")
+  expect tab.texts(css(".choices small"))
+    == ["emptied", "emptied", "emptied", "emptied", "emptied", "200 emptied"]
+  for (width, height) in [(320, 640), (390, 800), (667, 375), (844, 390), (1280, 800)] {
+    tab.resize(width, height)
+    boxes = tab.bounding_boxes(css(".choices button"))
+    expect boxes.size == 6 and boxes.all(box => box.y == boxes[0].y)
+    expect not tab.overflows_horizontally(css("html, .choices, [role=tablist]"))
+  }
+}

@@ -153,17 +153,9 @@ test "whatever a tab does, a lunch that it hasn't seen is kept" {
   }
 }
 
-// These are real saves, as the browser holds them. rules/samplers.tests has every other lunch.
 test "five finished weeks that were saved earlier still open as finished" {
   tab = open_page()
-  diaries = [
-    `"nursery":[[1,0,2,3,4,5],[1,0,2,4,3,5],[1,0,2,5,3,4],[1,0,2,4,3,5],[1,5,2,4,3,0],[1,5,2,4,3,0],[1,5,2,4,3,0]]`,
-    `"schoolroom":[[0,1,2,4,3,5],[0,1,2,3,4,5],[0,2,1,4,3,5],[0,1,2,4,3,5],[0,4,2,1,3,5],[0,4,2,1,3,5],[0,4,2,1,3,5]]`,
-    `"orchard":[[2,1,0,5,4,3],[2,4,0,3,5,1],[2,3,1,0,5,4],[2,4,3,0,5,1],[2,3,4,0,5,1],[2,3,4,0,5,1],[2,3,4,0,5,1]]`,
-    `"vicarage":[[4,1,2,5,0,3],[4,1,3,2,0,5],[4,2,3,1,0,5],[4,2,0,1,3,5],[4,2,3,1,0,5],[4,2,3,1,0,5],[4,2,3,1,0,5]]`,
-    `"attic":[[3,2,1,0,4,5],[3,2,5,0,4,1],[3,1,2,0,4,5],[3,2,1,0,4,5],[3,0,1,2,4,5],[3,0,1,2,4,5],[3,0,1,2,4,5]]`,
-  ]
-  tab.store(:unsent, "pudding", `{"last_opened":"attic","diaries":{` + diaries.join(",") + `}}`)
+  tab.store(:unsent, "pudding", helpers.five_emptied_tables())
   tab.reload()
   expect tab.count(css("[role=tab] small", text: "emptied")) == 5
   expect motto(tab) == "Motto: Thank you for having had us"

@@ -161,6 +161,18 @@ pub fn is_at(tab: BrowserTab, picnic: Picnic) -> Bool {
     and names.sorted() == picnics.hamper_for(picnic).children.map(child => child.name).sorted()
 }
 
+// These are real saves, as the browser holds them. rules/samplers.tests has every other lunch.
+pub fn five_emptied_tables() -> Text {
+  diaries = [
+    `"nursery":[[1,0,2,3,4,5],[1,0,2,4,3,5],[1,0,2,5,3,4],[1,0,2,4,3,5],[1,5,2,4,3,0],[1,5,2,4,3,0],[1,5,2,4,3,0]]`,
+    `"schoolroom":[[0,1,2,4,3,5],[0,1,2,3,4,5],[0,2,1,4,3,5],[0,1,2,4,3,5],[0,4,2,1,3,5],[0,4,2,1,3,5],[0,4,2,1,3,5]]`,
+    `"orchard":[[2,1,0,5,4,3],[2,4,0,3,5,1],[2,3,1,0,5,4],[2,4,3,0,5,1],[2,3,4,0,5,1],[2,3,4,0,5,1],[2,3,4,0,5,1]]`,
+    `"vicarage":[[4,1,2,5,0,3],[4,1,3,2,0,5],[4,2,3,1,0,5],[4,2,0,1,3,5],[4,2,3,1,0,5],[4,2,3,1,0,5],[4,2,3,1,0,5]]`,
+    `"attic":[[3,2,1,0,4,5],[3,2,5,0,4,1],[3,1,2,0,4,5],[3,2,1,0,4,5],[3,0,1,2,4,5],[3,0,1,2,4,5],[3,0,1,2,4,5]]`,
+  ]
+  `{"last_opened":"attic","diaries":{` + diaries.join(",") + `}}`
+}
+
 // A picnic's save, as the browser holds it, after this many puddings.
 pub fn save_after(picnic: Picnic, puddings: Int) -> Text {
   entries = picnics.emptied_diary(picnic)[..puddings + 1]

@@ -135,8 +135,7 @@ test "the first picnic is emptied by following the hints, and Next table opens t
 
 fn open_emptied(address: Str, emptied: [picnics.Picnic]) -> BrowserTab {
   tab = open_page()
-  attic = "[[3,2,1,0,4,5],[3,2,5,0,4,1],[3,1,2,0,4,5],[3,2,1,0,4,5],[3,0,1,2,4,5],[3,0,1,2,4,5],[3,0,1,2,4,5]]"
-  tab.store(:unsent, "pudding", `{"last_opened":"attic","diaries":{"attic":` + attic + `}}`)
+  tab.store(:unsent, "pudding", helpers.five_emptied_tables())
   for picnic in emptied { helpers.store_picnic(tab, picnic, 6, is_heard: false) }
 
   tab.visit(address)
