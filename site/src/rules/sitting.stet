@@ -1,7 +1,7 @@
 // A week, and how far the showing of its lunch has got. The page changes a week only through this,
 // so these claims hold however its presses and timers fall.
 import ./lunch { most_turns }
-import ./seating { Seat }
+import ./seating { Seat, Seating }
 import ./week { Served, Week, keeps_absences }
 
 // `trading` has the index of the turn that's being taken.
@@ -85,6 +85,15 @@ pub fn Sitting.change_seats(edit self, a: Seat, b: Seat) -> Bool {
 
   var moved = copy @week
   if @stage.is_playing() or not moved.swap_seats(a, b) { return false }
+  self = Sitting(moved)
+  true
+}
+
+// Returns false during a lunch, or if nobody would move.
+pub fn Sitting.send_to_own_seats(edit self, own: Seating) -> Bool {
+  var moved = copy @week
+  moved.send_to_own_seats(own)
+  if @stage.is_playing() or moved == @week { return false }
   self = Sitting(moved)
   true
 }

@@ -39,3 +39,17 @@ test "skipping ahead stops at the smile, and then at the end" {
     expect played.stage == next and played.week.day() == 1
   }
 }
+
+test "sending the children back clears a failed lunch, but not while it plays or if nobody moves" {
+  monday = Sampler.nursery.monday()
+  var played = Sitting(monday)
+  expect played.ring()
+  played.skip_ahead()
+  expect not played.send_to_own_seats(monday.chairs) and played.stage == :over
+
+  expect played.change_seats(0, 2) and played.ring()
+  expect not played.send_to_own_seats(monday.chairs) and played.stage == :trading(0)
+  played.skip_ahead()
+  expect played.stage == :over
+  expect played.send_to_own_seats(monday.chairs) and played == Sitting(monday)
+}

@@ -111,6 +111,18 @@ pub fn Week.swap_seats(edit self, a: Seat, b: Seat) -> Bool {
   true
 }
 
+// Sends each child back to the seat that they have in `own`. An empty place never moves, so a child
+// whose seat it has taken stays put, unless they have to make way.
+pub fn Week.send_to_own_seats(edit self, own: Seating) {
+  for seat in 0..seat_count {
+    from = @chairs.find_where(chair => chair.child == own[seat].child)
+      else panic("every seating has the same children")
+
+    // This is refused if either is an empty place.
+    _ = @swap_seats(from, seat)
+  }
+}
+
 // Has lunch, and unpicks whoever gets the pudding. Returns false if nobody does.
 pub fn Week.serve(edit self) -> Bool {
   claim if (old self).lunch().eater is some(eater) {
