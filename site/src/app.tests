@@ -109,9 +109,9 @@ test "a touch screen names each sandwich, and each coming day's pudding and pric
   expect not tab.overflows_horizontally(css("html, .calendar .day"))
 }
 
-fn expect_lunch_in_view(tab: BrowserTab, width: Int, height: Int) {
+fn expect_in_view_together(tab: BrowserTab, width: Int, height: Int) {
   boxes = tab.bounding_boxes(css(".cloth, .goal, .buttons button, .narration"))
-  expect boxes.size == 6
+  expect boxes.size == 7
   for box in boxes {
     expect box.x >= 0.0 and box.x + box.width <= F64(width)
     expect box.y >= 0.0 and box.y + box.height <= F64(height)
@@ -119,6 +119,10 @@ fn expect_lunch_in_view(tab: BrowserTab, width: Int, height: Int) {
   }
 
   expect tab.bounding_box(css("html")).y == 0.0 and not tab.overflows_horizontally(css("html"))
+}
+
+fn expect_lunch_in_view(tab: BrowserTab, width: Int, height: Int) {
+  expect_in_view_together(tab, width, height)
   expect tab.bounding_box(css(".cloth")).height > 0.65 * F64(height)
 }
 
@@ -139,6 +143,34 @@ test "a phone on its side plays Monday with no scrolling" {
 
   expect helpers.motto(tab) == "Motto: Always"
   expect not tab.overflows_horizontally(css("[role=tablist]"))
+}
+
+test "a phone sends the last picnic's children to their own seats, either way up" {
+  set_time_limit(120s)
+  (width, height) = each((390, 800), (844, 390))
+  tab = open_on_phone(width, height)
+  tab.visit("/?picnic=200")
+  for label in ["Tariq, seat 1", "Cyril, seat 6"] { tab.tap(label) }
+  expect seated(tab) == "Cyril Otto Freda Sadie Alice Tariq"
+  tab.tap("Own seats")
+  expect seated(tab) == "Tariq Otto Freda Sadie Alice Cyril"
+  expect_in_view_together(tab, width, height)
+}
+
+test "the four buttons fit one row on a phone, and stay put as the first one's label changes" {
+  set_time_limit(120s)
+  (width, height) = each((320, 640), (390, 800), (568, 320), (844, 300))
+  tab = open_on_phone(width, height)
+  tab.store(:unsent, "pudding", `{"diaries":{"nursery":[[1,0,2,3,4,5],[1,0,2,4,3,5]]}}`)
+  boxes = tab.bounding_boxes(css(".buttons button"))
+  expect boxes.size == 4 and boxes.all(box => box.y == boxes[0].y and box.width >= 44.0)
+  for label in ["Ring the bell", "Skip ahead", "Skip ahead", "On to Wednesday"] {
+    // A tap would leave the button drawn a little smaller for a moment.
+    tab.press_in(label, "enter")
+    expect tab.bounding_boxes(css(".buttons button")) == boxes
+    expect not tab.overflows_horizontally(css(".buttons, .buttons button"))
+    expect_in_view_together(tab, width, height)
+  }
 }
 
 test "every tooltip can be reached by keyboard, unless How to play says the same" {

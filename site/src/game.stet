@@ -42,6 +42,7 @@ pub var progress = 0.0
 pub live lunch = @morning.lunch()
 pub live is_day_done = @stage == :over and @lunch.eater is not none
 pub live is_playing = @stage.is_playing()
+pub live has_children_to_seat = not (@is_playing or @is_day_done or @week.is_emptied())
 
 pub live turns_seen: Size = match @stage {
   :arranging => 0
@@ -226,6 +227,17 @@ pub fn change_seats(a: Seat, b: Seat) {
   if @is_playing or a == b or not may_move(a) or not may_move(b) { return }
   clear_cloth()
   if @played.change_seats(a, b) { save() }
+}
+
+pub fn send_to_own_seats() {
+  if not @played.send_to_own_seats(@venue.monday().chairs) {
+    (@held, @remark) = (none, "Nobody needs to move.")
+    return
+  }
+
+  clear_cloth()
+  @remark = "Back to your own seats, please."
+  save()
 }
 
 // If a seat can't be moved, this tells the player why.

@@ -4,7 +4,15 @@ import ../helpers { change_seats, narration, open_page, seated }
 with test_tabs
 
 // All but the last are done with keys, while the pointer is down.
-type Interruption = nothing | bell | whole_lunch | take_back | hint | other_table | other_tab
+type Interruption =
+  | nothing
+  | bell
+  | whole_lunch
+  | take_back
+  | hint
+  | own_seats
+  | other_table
+  | other_tab
 
 fn interrupt(tab: BrowserTab, interruption: Interruption) {
   match interruption {
@@ -15,6 +23,7 @@ fn interrupt(tab: BrowserTab, interruption: Interruption) {
     }
     :take_back => tab.press_in("Take back", "enter")
     :hint => tab.press_in("Hint", "enter")
+    :own_seats => tab.press_in("Own seats", "enter")
     :other_table => tab.press_in(css("[role=tab][aria-selected=true]"), "right")
     :other_tab => tab.store(:unsent, "pudding", `{"diaries":{"nursery":[[5,4,3,2,1,0]]}}`)
   }

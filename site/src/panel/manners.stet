@@ -43,6 +43,10 @@ pub view Manners(on.close) {
       <li>
         "Everyone must have pudding. There is always a seating that works, and any lunch can be taken back."
       </li>
+      <li>
+        <b>"Own seats"</b>
+        " sends the children back to the seats that they began in, and takes back no lunch. An empty place stays where it is, so a child whose seat it has taken sits in one that’s left over."
+      </li>
     </ol>
     <ul>
       for chair in game.week.chairs key chair.child.name {

@@ -49,6 +49,17 @@ test "the general rules are those that the reader plays by" with test_tabs {
   }
 }
 
+test "the rules say what Own seats does" with test_tabs {
+  tab = open_page()
+  tab.click("How to play")
+  for rule in [
+    "Own seats sends the children back to the seats that they began in",
+    "An empty place stays where it is",
+  ] {
+    expect tab.has_text(css(".manners ol"), rule)
+  }
+}
+
 test "the small print names just the foods that a habit passes on" {
   for served in Sandwich.all.map(it => Food.sandwich(it))
       + Pudding.all.map(it => Food.pudding(it)) {

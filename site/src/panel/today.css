@@ -17,6 +17,7 @@ section { display: grid; gap: 0.6rem; }
   outline-offset: -4px;
 }
 
-.buttons { display: flex; gap: 0.4rem; }
-.buttons button { min-height: 2.6rem; padding-inline: 0.65rem; font-size: 1rem; }
-.buttons .primary { flex: 1; font-weight: bold; }
+/* On a phone a label may take two lines, which keeps the buttons in one row of the same height. */
+.buttons { display: grid; grid-template-columns: minmax(7rem, 1fr) repeat(3, auto); gap: 0.4rem; }
+.buttons button { min-height: 2.6rem; padding: 0 0.5rem; font-size: 1rem; line-height: 1.1; white-space: normal; }
+.buttons .primary { font-weight: bold; }

@@ -69,11 +69,9 @@ pub view Today() {
     </p>
     <div class="buttons">
       <button class="primary" on.click={go_on()}>{next_step().label()}</button>
-      <button
-        disabled={game.is_playing or game.is_day_done or game.week.is_emptied()}
-        on.click={game.hint()}
-      >
-        "Hint"
+      <button disabled={not game.has_children_to_seat} on.click={game.hint()}>"Hint"</button>
+      <button disabled={not game.has_children_to_seat} on.click={game.send_to_own_seats()}>
+        "Own seats"
       </button>
       <TakeBack/>
     </div>
