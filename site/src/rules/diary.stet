@@ -1,7 +1,7 @@
 // A week in the form that's saved. It's read back by playing it again, so even a diary that was
 // edited by hand can only give a week that a player could have reached.
 import ./seating { Seat, Seating, seat_count }
-import ./week { Week, are_same_children, keeps_absences }
+import ./week { Week, are_same_children, have_own_heights, keeps_absences }
 
 // The children's heights in seat order, for each lunch that was served and then for today.
 pub type Diary = List<List<Int>>
@@ -56,12 +56,6 @@ spec fn is_same_table(one: Week, other: Week) -> Bool {
   one.menus == other.menus
     and are_same_children(one.chairs, other.chairs)
     and have_own_heights(one.chairs)
-}
-
-spec fn have_own_heights(chairs: Seating) -> Bool {
-  every a: Seat {
-    every b: Seat { a == b or chairs[a].child.height != chairs[b].child.height }
-  }
 }
 
 // Stops at the first entry that couldn't have happened, and keeps no part of that entry.

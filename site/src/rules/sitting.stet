@@ -2,7 +2,9 @@
 // so these claims hold however its presses and timers fall.
 import ./lunch { most_turns }
 import ./seating { Seat, Seating }
-import ./week { Served, Week, keeps_absences }
+import ./week {
+  Served, Week, are_in_own_seats, are_same_children, have_own_heights, keeps_absences,
+}
 
 // `trading` has the index of the turn that's being taken.
 pub type Stage = arranging | trading(Size) | smiling | unpicking | sewing | over
@@ -91,11 +93,33 @@ pub fn Sitting.change_seats(edit self, a: Seat, b: Seat) -> Bool {
 
 // Returns false during a lunch, or if nobody would move.
 pub fn Sitting.send_to_own_seats(edit self, own: Seating) -> Bool {
+  spec before = old @week
+  claim result == (@week.chairs != before.chairs)
+  claim if result { @stage == :arranging } else { self == old self }
+  claim if old @stage is :arranging | :over
+      and have_own_heights(own)
+      and have_own_heights(before.chairs) {
+    are_in_own_seats(@week.chairs, own)
+  }
+
+  // It never loses or doubles a child, and never changes the day.
+  claim are_same_children(before.chairs, @week.chairs) and @week.served == before.served
+
   var moved = copy @week
   moved.send_to_own_seats(own)
   if @stage.is_playing() or moved == @week { return false }
   self = Sitting(moved)
   true
+}
+
+// Sending the children back a second time changes nothing.
+pub fn is_once_enough(before: Sitting, own: Seating) -> Bool {
+  claim if have_own_heights(own) and have_own_heights(before.week.chairs) { result }
+
+  var once = copy before
+  _ = once.send_to_own_seats(own)
+  var twice = copy once
+  not twice.send_to_own_seats(own) and twice == once
 }
 
 // Returns false during a lunch.

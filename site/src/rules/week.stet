@@ -62,6 +62,25 @@ pub spec fn keeps_absences(before: Seating, after: Seating) -> Bool {
   }
 }
 
+pub spec fn have_own_heights(chairs: Seating) -> Bool {
+  every a: Seat {
+    every b: Seat { a == b or chairs[a].child.height != chairs[b].child.height }
+  }
+}
+
+pub spec fn are_in_own_seats(chairs: Seating, own: Seating) -> Bool {
+  every home: Seat { is_reclaimed(chairs, own, home) }
+}
+
+// A seat's owner is in it, unless they've been unpicked or it's an empty place.
+spec fn is_reclaimed(chairs: Seating, own: Seating, home: Seat) -> Bool {
+  every seat: Seat {
+    if chairs[seat].child == own[home].child {
+      seat == home or chairs[seat].is_absent or chairs[home].is_absent
+    }
+  }
+}
+
 pub fn Week.new(children: [Child; seat_count], menus: [Menu; seat_count]) -> Week {
   claim every seat: Seat { result.chairs[seat] == Chair { child: children[seat] } }
   claim result.menus == menus
@@ -114,7 +133,19 @@ pub fn Week.swap_seats(edit self, a: Seat, b: Seat) -> Bool {
 // Sends each child back to the seat that they have in `own`. An empty place never moves, so a child
 // whose seat it has taken stays put, unless they have to make way.
 pub fn Week.send_to_own_seats(edit self, own: Seating) {
+  claim if have_own_heights(own) and have_own_heights(old @chairs) {
+    are_in_own_seats(@chairs, own)
+  }
+
+  // Nobody moves if nobody can go back, and no lunch is served or lost.
+  claim if are_in_own_seats(old @chairs, own) { self == old self }
+  claim @served == old @served
+
   for seat in 0..seat_count {
+    invariant if have_own_heights(own) and have_own_heights(old @chairs) {
+      have_own_heights(@chairs) and every home in 0..seat { is_reclaimed(@chairs, own, home) }
+    }
+
     from = @chairs.find_where(chair => chair.child == own[seat].child)
       else panic("every seating has the same children")
 
