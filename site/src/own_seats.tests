@@ -110,6 +110,14 @@ test "a child who was unpicked in another's seat stays there, and the rest go ba
   expect tab.is_visible("Bert, seat 1, unpicked")
 }
 
+test "a child who makes way takes the seat that's left at the end of the chain" {
+  tab = open_on_tuesday()
+  for (a, b) in [(2, 3), (3, 4)] { change_seats(tab, a, b) }
+  expect seated(tab) == "Bert Cora Dev Ada Edie Fred"
+  tab.click("Own seats")
+  expect seated(tab) == "Bert Ada Cora Dev Edie Fred"
+}
+
 test "Own seats comes after Hint for Tab, and works by either key" {
   tab = open_muddled()
   tab.focus("Hint")

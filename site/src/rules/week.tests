@@ -52,6 +52,12 @@ test "a child whose own seat is an empty place makes way, and takes the seat tha
   expect order_of(week) == [1, 0, 2, 3, 4, 5] and week.chairs[0].is_absent
 }
 
+// The seat's owner comes back and leaves another, whose owner comes back, and so on.
+fn end_of_chain(muddled: Week, monday: Week, seat: Int) -> Int {
+  left = muddled.chairs.find(monday.chairs[seat]) else return seat
+  end_of_chain(muddled, monday, left)
+}
+
 test "from every seating on every day, all go back who can, and nobody else moves without need" {
   set_time_limit(120s)
   monday = each(Sampler.all).monday()
@@ -69,6 +75,8 @@ test "from every seating on every day, all go back who can, and nobody else move
         has_nowhere_to_go = muddled.chairs[chair.child.height].is_absent
         if chair.is_absent or (has_nowhere_to_go and not is_reclaimed) {
           expect sent.chairs[seat] == chair
+        } else if has_nowhere_to_go {
+          expect sent.chairs[end_of_chain(muddled, monday, seat)] == chair
         }
       }
 
