@@ -173,6 +173,14 @@ pub fn five_emptied_tables() -> Text {
   `{"last_opened":"attic","diaries":{` + diaries.join(",") + `}}`
 }
 
+// Saves the Nursery as another tab would, with Monday to Thursday won.
+pub fn store_friday(tab: BrowserTab) {
+  diary = "[[1,0,2,3,4,5],[1,0,2,4,3,5],[1,0,2,5,3,4],[1,0,2,4,3,5],[1,5,2,4,3,0]]"
+  tab.store(:unsent, "pudding", `{"diaries":{"nursery":` + diary + `}}`)
+}
+
+pub fn lunches_served(tab: BrowserTab) -> Int { tab.count(css(".calendar button")) }
+
 // A picnic's save, as the browser holds it, after this many puddings.
 pub fn save_after(picnic: Picnic, puddings: Int) -> Text {
   entries = picnics.emptied_diary(picnic)[..puddings + 1]
@@ -195,4 +203,46 @@ pub fn tips_by_keyboard(tab: BrowserTab) -> List<Text> {
   }
 
   tips
+}
+
+// A place in the window, in pixels.
+pub data Spot { x: F64, y: F64 }
+
+pub fn middle_of(tab: BrowserTab, target: Str) -> Spot {
+  box = tab.bounding_box(target)
+  Spot { x: box.x + box.width / 2.0, y: box.y + box.height / 2.0 }
+}
+
+// These go by the window, and so land on whatever the page has put there.
+pub type Pointer = finger | mouse
+
+// The steps measure from an element's corner.
+fn measured(tab: BrowserTab, spot: Spot) -> (Text, F64, F64) {
+  on_top = css(if tab.is_visible(css("dialog")) { "dialog" } else { "html" })
+  corner = tab.bounding_box(on_top)
+  (on_top, spot.x - corner.x, spot.y - corner.y)
+}
+
+pub fn Pointer.down(self, tab: BrowserTab, spot: Spot) {
+  (on_top, x, y) = measured(tab, spot)
+  match self {
+    :finger => tab.finger_down(on_top, x, y)
+    :mouse => {
+      tab.point_at(on_top, x, y)
+      tab.pointer_down()
+    }
+  }
+}
+
+pub fn Pointer.up(self, tab: BrowserTab) {
+  match self {
+    :finger => tab.finger_up()
+    :mouse => tab.pointer_up()
+  }
+}
+
+pub fn Pointer.press(self, tab: BrowserTab, spot: Spot, lasting: Duration = 0s) {
+  @down(tab, spot)
+  test_tabs.wait(lasting)
+  @up(tab)
 }

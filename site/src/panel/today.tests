@@ -1,5 +1,5 @@
 import test_tabs { BrowserTab, css, wait }
-import ../helpers { change_seats, motto, open_on_tuesday, open_page, seated, serve }
+import ../helpers { change_seats, lunches_served, motto, open_on_tuesday, open_page, seated, serve }
 import ../rules/picnics
 
 with test_tabs
@@ -22,12 +22,9 @@ test "a double click on Take back takes back one lunch, and a later press takes 
 fn open_on_friday() -> BrowserTab {
   tab = open_page()
   tab.set_frame_rate(4)
-  diary = "[[1,0,2,3,4,5],[1,0,2,4,3,5],[1,0,2,5,3,4],[1,0,2,4,3,5],[1,5,2,4,3,0]]"
-  tab.store(:unsent, "pudding", `{"diaries":{"nursery":` + diary + `}}`)
+  helpers.store_friday(tab)
   tab
 }
-
-fn lunches_served(tab: BrowserTab) -> Int { tab.count(css(".calendar button")) }
 
 type Gesture = click | double_click | slow_double_click | double_tap | held_enter
 
