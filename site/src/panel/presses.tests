@@ -1,6 +1,6 @@
 import test_tabs { BrowserTab, css, wait }
 import ../helpers {
-  Pointer, is_at, lunches_served, middle_of, open_on_phone, store_friday, store_picnic, today,
+  Pointer, Spot, is_at, lunches_served, middle_of, open_on_phone, store_friday, store_picnic, today,
 }
 
 with test_tabs
@@ -8,7 +8,6 @@ with test_tabs
 // Scrolls the target's middle as near as it goes to that far down the window.
 fn scroll(tab: BrowserTab, target: Str, y: F64) {
   tab.scroll_by(css("main"), 0.0, middle_of(tab, target).y - y)
-  wait(1s)
 }
 
 fn double_tap(tab: BrowserTab, target: Str, pause: Duration) {
@@ -49,4 +48,123 @@ test "a double tap on a picnic doesn't press Take back, though a later tap does"
   wait(1200ms)
   tab.tap("Take back")
   expect today(tab) == "Wednesday."
+}
+
+// Opens a dialog, and gives the spot where a press closes it.
+fn open_dialog(tab: BrowserTab, opener: Str, closer: Str?) -> Spot {
+  tab.press_in(opener, "enter")
+  wait(2s)
+  if closer is some(control) { middle_of(tab, control) } else { Spot { x: 100.0, y: 4.0 } }
+}
+
+fn everything(tab: BrowserTab) -> (Text, Text?, List<Text>) {
+  (tab.screen(), tab.stored(:unsent, "pudding"), tab.texts(css(":focus")))
+}
+
+test "however a press closes a dialog, that spot does nothing for 0.95 seconds, and then works" {
+  set_time_limit(120s)
+  (opener, closer): (Text, Text?) = each(
+    ("Take back Wednesday", "Go back"),
+    ("Take back Wednesday", "Cancel"),
+    (css("button.picnics"), "Picnic 15, 3 left"),
+    (css("button.picnics"), "Close"),
+    (css("button.picnics"), none),
+    ("How to play", "Close"),
+    ("How to play", none),
+  )
+  pointer = each(Pointer.all)
+  tab = open_on_phone(390, 560)
+  store_friday(tab)
+  store_picnic(tab, 15, 3)
+  spot = open_dialog(tab, opener, closer)
+  pointer.press(tab, spot)
+  expect not tab.is_visible(css("dialog"))
+
+  // Each of these buttons would change what the page says.
+  scroll(tab, css(".buttons"), spot.y)
+  closed = everything(tab)
+  wait(600ms)
+  pointer.press(tab, spot)
+  wait(300ms)
+  pointer.press(tab, spot, lasting: 500ms)
+  expect everything(tab) == closed
+  pointer.press(tab, spot)
+  expect tab.screen() != closed.0
+}
+
+test "a second press on that spot doesn't pick up a child or choose a table" {
+  set_time_limit(120s)
+  (under, pointer) = (each("Fred, seat 2", css("[role=tab]", showing: "Attic")), each(Pointer.all))
+  tab = open_on_phone(390, 560)
+  store_friday(tab)
+  spot = Spot { x: middle_of(tab, under).x, y: 4.0 }
+  _ = open_dialog(tab, css("button.picnics"), none)
+  pointer.press(tab, spot)
+  scroll(tab, under, spot.y)
+  closed = everything(tab)
+  wait(600ms)
+  pointer.press(tab, spot)
+  pointer.down(tab, spot)
+  wait(1s)
+  expect everything(tab) == closed and tab.count(css(".carried")) == 0
+  pointer.up(tab)
+  expect everything(tab) == closed
+  pointer.press(tab, spot)
+  expect tab.screen() != closed.0
+}
+
+test "a press elsewhere counts straight after a dialog is closed, and so does a key" {
+  tab = open_on_phone(390, 800)
+  store_friday(tab)
+  Pointer.finger.press(tab, open_dialog(tab, "How to play", "Close"))
+  if each(false, true) { tab.press_in("Take back", "enter") } else { tab.tap("Take back") }
+
+  expect lunches_served(tab) == 3
+}
+
+test "a double press that begins anywhere else doesn't take back a lunch that comes under it" {
+  set_time_limit(120s)
+  (control, pointer) = (each("Take back", "Take back Thursday"), each(Pointer.all))
+  tab = open_on_phone(390, 560)
+  store_friday(tab)
+  spot = Spot { x: middle_of(tab, control).x, y: 510.0 }
+  scroll(tab, css(".narration"), spot.y)
+  pointer.press(tab, spot)
+  scroll(tab, control, spot.y)
+  wait(900ms)
+  pointer.press(tab, spot, lasting: 200ms)
+  expect lunches_served(tab) == 4
+  pointer.press(tab, spot)
+  expect lunches_served(tab) == 3
+}
+
+test "a press doesn't take back a lunch that's served under it while it's down" {
+  pointer = each(Pointer.all)
+  tab = open_on_phone(390, 800)
+  monday = css(".calendar li:nth-child(1)")
+  scroll(tab, monday, 700.0)
+  spot = middle_of(tab, monday)
+  pointer.down(tab, spot)
+  tab.store(:unsent, "pudding", `{"diaries":{"nursery":[[1,0,2,3,4,5],[1,0,2,3,4,5]]}}`)
+  pointer.up(tab)
+  expect lunches_served(tab) == 1
+  wait(1s)
+  pointer.press(tab, spot)
+  expect lunches_served(tab) == 0
+}
+
+test "a double press on Go back doesn't also answer the question when it's asked again" {
+  pointer = each(Pointer.all)
+  tab = open_on_phone(390, 800)
+  store_friday(tab)
+  spot = open_dialog(tab, "Take back Wednesday", "Go back")
+  tab.store(:unsent, "pudding", helpers.five_emptied_tables())
+  for pause in [900ms, 1s] {
+    pointer.press(tab, spot)
+    wait(pause)
+    expect lunches_served(tab) == 6 and tab.has_text(css("dialog"), "the 3 lunches after it")
+  }
+
+  pointer.press(tab, spot)
+  expect lunches_served(tab) == 2
 }
