@@ -2,6 +2,7 @@ import ./cloth/cloth { Cloth }
 import ./drawer
 import ./game
 import ./panel/panel { Panel }
+import ./panel/presses
 import ./picnic_drawer
 import ./rules/sitting { Sitting }
 import ./speaker { BrowserSpeaker, Speaker }
@@ -14,7 +15,7 @@ claim never uses drawer.keep except [game.save]
 claim never uses picnic_drawer.keep except [drawer.keep]
 
 view Page() {
-  <main class="room dark" on.keydown.escape={game.put_down()}>
+  <main class="room dark" on.mount={presses.drop_strays()} on.keydown.escape={game.put_down()}>
     <Cloth/>
     <Panel/>
   </main>

@@ -4,10 +4,6 @@ import ../art/dishes { dish }
 import ../cloth/needlework { Patch }
 import ../game
 import ../story { day_names }
-import ./presses { is_double_press }
-
-// The latest press on the question that's being asked.
-var answering: PointerEvent? = none
 
 pub view Calendar() {
   <ol class="calendar" aria-label="The week" tabindex="-1">
@@ -15,10 +11,10 @@ pub view Calendar() {
       <li class.today={day == game.morning.day()}>
         if game.week.served.get(day) is some(served) {
           <button
-            class="plain day"
+            class="plain day takes-back"
             aria-label="Take back {day_names[day]}"
             data-tip="Take back {day_names[day]}"
-            on.click={await ask_to_take_back(day, event)}
+            on.click={await ask_to_take_back(day)}
           >
             <small>{day_names[day][..3]}</small>
             <i>{served.child().name}</i>
@@ -33,23 +29,19 @@ pub view Calendar() {
       </li>
     }
   </ol>
-  <div class="question" on.pointerdown={@answering = event}><dialog.ConfirmDialog/></div>
+  <div class="question"><dialog.ConfirmDialog/></div>
 }
 
 // Lunch goes on behind the question, here or in another tab, so it may have to be asked again.
-fn ask_to_take_back(day: Size, press: PointerEvent) {
+fn ask_to_take_back(day: Size) {
   var agreed = 0
   loop {
     later = game.week.day() - day - 1
     if later <= agreed { break }
     detail = "That also takes back the {later.with_noun("lunch", "lunches")} after it."
-    @answering = none
     is_sure =
       await dialog.confirm("Go back to {day_names[day]}?", detail: detail, accept: "Go back")
     if not is_sure { return }
-
-    // The question may have opened under the second half of a double click, which is no answer.
-    if @answering is some(answer) and is_double_press(press, answer) { continue }
     agreed = later
   }
 

@@ -92,7 +92,12 @@ view TakeBack() {
     if game.latest_day is some(day) { game.take_back(day) }
   }
 
-  <button disabled={game.latest_day is none} on.click={press(event)} on.blur={@counted = none}>
+  <button
+    class="takes-back"
+    disabled={game.latest_day is none}
+    on.click={press(event)}
+    on.blur={@counted = none}
+  >
     "Take back"
   </button>
 }
