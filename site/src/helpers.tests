@@ -234,6 +234,14 @@ pub fn Pointer.down(self, tab: BrowserTab, spot: Spot) {
   }
 }
 
+pub fn Pointer.move(self, tab: BrowserTab, spot: Spot) {
+  (on_top, x, y) = measured(tab, spot)
+  match self {
+    :finger => tab.finger_move(on_top, x, y)
+    :mouse => tab.point_at(on_top, x, y)
+  }
+}
+
 pub fn Pointer.up(self, tab: BrowserTab) {
   match self {
     :finger => tab.finger_up()

@@ -1,5 +1,7 @@
 import test_tabs { BrowserTab, css, wait }
-import ../helpers { change_seats, narration, open_page, seated }
+import ../helpers {
+  Pointer, Spot, change_seats, middle_of, narration, open_on_phone, open_page, seated,
+}
 
 with test_tabs
 
@@ -71,6 +73,31 @@ test "a finger that rests on a child drags them, unless the touch is interrupted
   expect seated(tab)
     == if is_interrupted { "Ada Bert Cora Dev Edie Fred" } else { "Dev Bert Cora Ada Edie Fred" }
   expect tab.count(css(".carried, .seat [aria-pressed=true]")) == 0
+}
+
+fn scrolled(tab: BrowserTab) -> F64 { -tab.bounding_box(css("html")).y }
+
+fn swipe(tab: BrowserTab, from: Spot, to: Spot) {
+  Pointer.finger.down(tab, from)
+  Pointer.finger.move(tab, to)
+  Pointer.finger.up(tab)
+}
+
+test "a finger that sets off from a child at once drags them, and the page stays where it is" {
+  (child, after) = each(
+    ("Cora, seat 3", "Cora Bert Ada Dev Edie Fred"),
+    ("Fred, seat 6", "Fred Bert Cora Dev Edie Ada"),
+  )
+  tab = open_on_phone(390, 800)
+  swipe(tab, middle_of(tab, child), middle_of(tab, "Ada, seat 1"))
+  expect seated(tab) == after and scrolled(tab) == 0.0
+}
+
+test "a swipe from the middle of the table scrolls the page, and moves nobody" {
+  tab = open_on_phone(390, 800)
+  from = middle_of(tab, css(".cloth"))
+  swipe(tab, from, Spot { ..from, y: from.y - 150.0 })
+  expect seated(tab) == "Ada Bert Cora Dev Edie Fred" and scrolled(tab) > 100.0
 }
 
 // It's Tuesday at the nursery, and Bert has had pudding.
