@@ -1,6 +1,6 @@
 import test_tabs { BrowserTab, css, wait }
 import ../helpers {
-  Pointer, Spot, change_seats, middle_of, narration, open_on_phone, open_page, seated,
+  Pointer, Spot, change_seats, compass, middle_of, narration, open_on_phone, open_page, seated,
 }
 
 with test_tabs
@@ -98,6 +98,44 @@ test "a swipe from the middle of the table scrolls the page, and moves nobody" {
   from = middle_of(tab, css(".cloth"))
   swipe(tab, from, Spot { ..from, y: from.y - 150.0 })
   expect seated(tab) == "Ada Bert Cora Dev Edie Fred" and scrolled(tab) > 100.0
+}
+
+type Time = before_lunch | during_lunch | after_failure | after_pudding
+
+test "a finger drags whoever can be moved, in any direction, and scrolls from any other seat" {
+  set_time_limit(120s)
+  time = each(Time.all)
+  tab = open_on_phone(390, 800)
+
+  // It's Tuesday, Bert is unpicked from seat 1, and Dev would get the pudding.
+  tab.store(:unsent, "pudding", `{"diaries":{"nursery":[[1,0,2,3,4,5],[1,0,2,4,3,5]]}}`)
+  if time == :after_failure { change_seats(tab, 4, 5) }
+  if time != :before_lunch { tab.press_in("Ring the bell", "enter") }
+  while time != :during_lunch and tab.is_visible("Skip ahead") {
+    tab.press_in("Skip ahead", "enter")
+  }
+
+  for number in 1..=6 {
+    is_empty = number == 1 or (time == :after_pudding and number == 5)
+    can_move = time != :during_lunch and not is_empty
+
+    // Between them, the children go all eight ways.
+    ways: List<(Int, Int)> = if can_move {
+      [compass[number], compass[(number + 4) % 8]]
+    } else {
+      [(0, -1)]
+    }
+
+    for (right, down) in ways {
+      (from, before) = (middle_of(tab, place(number)), scrolled(tab))
+      Pointer.finger.down(tab, from)
+      Pointer.finger.move(tab, Spot { x: from.x + F64(30 * right), y: from.y + F64(30 * down) })
+      expect tab.count(css(".carried")) == if can_move { 1 } else { 0 }
+      expect (scrolled(tab) == before) == can_move
+      Pointer.finger.up(tab)
+      wait(500ms)
+    }
+  }
 }
 
 // It's Tuesday at the nursery, and Bert has had pudding.
