@@ -30,6 +30,9 @@ button {
   cursor: grab;
 }
 
+/* A finger on a child who can be moved drags them, and doesn't scroll. */
+.seat:not(.absent) button:enabled { touch-action: none; }
+
 @media (hover: hover) {
   button:enabled:hover { outline-color: rgb(100 57 31 / 0.3); }
 }

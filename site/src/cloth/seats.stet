@@ -84,7 +84,9 @@ pub view Seats() {
           disabled={game.is_playing}
           on.click={game.pick(seat)}
           on.pointerdown={
-            if not (chair.is_absent or game.is_playing) { @drag.begin(seat, event.handle) }
+            if not (chair.is_absent or game.is_playing) {
+              @drag.begin(seat, event.handle, on_handle: true)
+            }
           }
         >
           <Portrait child={chair.child} seat={seat} unpicked={game.unpicked(seat)}/>
