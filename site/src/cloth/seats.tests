@@ -138,6 +138,44 @@ test "a finger drags whoever can be moved, in any direction, and scrolls from an
   }
 }
 
+fn held(tab: BrowserTab) -> Int { tab.count(css(".carried, .seat [aria-pressed=true]")) }
+
+// Presses a spot, and slips to the right before letting go.
+fn press(tab: BrowserTab, pointer: Pointer, spot: Spot, lasting: Duration = 0s, slip: F64 = 0.0) {
+  pointer.down(tab, spot)
+  wait(lasting)
+  if slip > 0.0 { pointer.move(tab, Spot { ..spot, x: spot.x + slip }) }
+  pointer.up(tab)
+}
+
+test "pressing two children slowly swaps them" {
+  (first, second) = each((0s, 350ms), (1500ms, 1500ms))
+  tab = open_on_phone(390, 800)
+  press(tab, :finger, middle_of(tab, place(1)), lasting: first)
+  press(tab, :finger, middle_of(tab, place(2)), lasting: second)
+  expect seated(tab) == "Bert Ada Cora Dev Edie Fred" and held(tab) == 0
+}
+
+test "clicking two children swaps them, though the mouse slips" {
+  (first, second) = each((6.0, 0.0), (0.0, 6.0), (6.0, 6.0))
+  tab = open_page()
+  press(tab, :mouse, middle_of(tab, place(1)), slip: first)
+  press(tab, :mouse, middle_of(tab, place(2)), slip: second)
+  expect seated(tab) == "Bert Ada Cora Dev Edie Fred" and held(tab) == 0
+}
+
+test "a slow press puts down the child who is held, and so does dragging another" {
+  tab = open_on_phone(390, 800)
+  tab.tap("Cora, seat 3")
+  wait(1s)
+  press(tab, :finger, middle_of(tab, "Cora, seat 3"), lasting: 500ms)
+  expect seated(tab) == "Ada Bert Cora Dev Edie Fred" and held(tab) == 0
+  tab.tap("Cora, seat 3")
+  expect held(tab) == 1
+  swipe(tab, middle_of(tab, "Edie, seat 5"), middle_of(tab, "Fred, seat 6"))
+  expect seated(tab) == "Ada Bert Cora Dev Fred Edie" and held(tab) == 0
+}
+
 // It's Tuesday at the nursery, and Bert has had pudding.
 fn open_for_hints() -> BrowserTab {
   tab = open_page()
