@@ -177,11 +177,66 @@ test "a slow press puts down the child who is held, and so does dragging another
 }
 
 // It's Tuesday at the nursery, and Bert has had pudding.
-fn open_for_hints() -> BrowserTab {
-  tab = open_page()
+fn open_for_hints(browser: Str = "tab") -> BrowserTab {
+  tab = open_page(browser: browser)
   tab.set_frame_rate(2)
   tab.store(:unsent, "pudding", `{"diaries":{"nursery":[[1,0,2,3,4,5],[1,0,2,3,4,5]]}}`)
   tab
+}
+
+test "a press that strays up to 10 pixels does what a key does, however long it lasts" {
+  set_time_limit(120s)
+  (pointer, (lasting, slip)) = (each(Pointer.all), each((0s, 10.0), (400ms, 6.0), (3s, 0.0)))
+  (tab, by_key) = (open_for_hints(), open_for_hints(browser: "other"))
+
+  // These put a child down, try an empty place, and swap two pairs.
+  for step, number in [2, 2, 3, 1, 4, 5, 6, 2] {
+    box = tab.bounding_box(place(number))
+
+    // Every other press slips off the edge of the child.
+    inset = if step % 2 == 0 { 4.0 } else { box.width / 2.0 }
+    spot = Spot { x: (box.x + box.width - inset).round(), y: (box.y + box.height / 2.0).round() }
+    press(tab, pointer, spot, lasting: lasting, slip: slip)
+    by_key.press_in(place(number), "enter")
+    expect tab.screen() == by_key.screen()
+    wait(1s)
+  }
+
+  expect seated(tab) == "Bert Fred Cora Edie Dev Ada"
+}
+
+test "a press that strays further is a drag, even if it comes back" {
+  (pointer, comes_back) = (each(Pointer.all), each(false, true))
+  tab = open_page()
+  tab.press_in(place(1), "enter")
+  from = middle_of(tab, place(2))
+  pointer.down(tab, from)
+  pointer.move(tab, Spot { ..from, y: from.y + if comes_back { 30.0 } else { 11.0 } })
+  if comes_back { pointer.move(tab, from) }
+  pointer.up(tab)
+  expect seated(tab) == "Ada Bert Cora Dev Edie Fred" and held(tab) == 0
+}
+
+test "a second finger doesn't disturb a drag" {
+  tab = open_page()
+  tab.finger_down(place(1), 50.0, 50.0)
+  tab.finger_move(place(3), 50.0, 50.0)
+  tab.finger_down(place(5), 50.0, 50.0, finger: 2)
+  tab.finger_up(finger: 2)
+  tab.finger_move(place(4), 50.0, 50.0)
+  tab.finger_up()
+  expect seated(tab) == "Dev Bert Cora Ada Edie Fred" and held(tab) == 0
+}
+
+test "a press picks nobody up if it's the right button, or the bell rings before it's let go" {
+  tab = open_page()
+  tab.right_click(place(1))
+  expect held(tab) == 0
+  tab.hover(place(1))
+  tab.pointer_down()
+  interrupt(tab, :bell)
+  tab.pointer_up()
+  expect held(tab) == 0
 }
 
 type Prelude = nothing | holding_the_child | holding_the_seat | holding_another | hint | lunch
