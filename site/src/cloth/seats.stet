@@ -1,46 +1,54 @@
 // The six children on the cloth. One is moved by a drag, or by pressing them and then another.
-import browser
 import page
-import extra/sortable/dragging
 import ../art/layout { Point, cloth_width, seat_corner, seat_height, seat_width }
 import ../game
 import ../rules/seating { Chair, Seat }
 import ./portrait { Portrait }
 import ./pinned { Pinned }
 
+// A press that goes further than this many pixels is a drag. How long it lasts makes no difference.
+const widest_press = 10.0
+
+data Press { seat: Seat, down: PointerEvent, has_strayed: Bool = false }
 data Carried { seat: Seat, at: Point }
 
 pub view Seats() {
+  var press: Press? = none
   var lifted: Carried? = none
 
   // The game may put a child down before the pointer does, as when the bell rings.
   live carried = if @lifted?.seat == game.held { @lifted } else { none }
-  live drag = dragging.drag<Seat>(
-    on.lift: lift(value),
-    on.follow: follow(),
-    on.drop: drop(),
-    on.cancel: let_go(),
-  )
   live target = if @carried is some(carried) { layout.seat_under(carried.at) } else { none }
 
   // The elements keep one order whoever sits where, so that a child glides and keeps the focus.
   live by_height = seating.seats.sorted_by(seat => game.week.chairs[seat].child.height)
 
-  fn lift(seat: Seat) {
-    // Otherwise letting go over the child would count as a click too.
-    @drag.capture_in(document.element("section.cloth"))
-    game.lift(seat)
-    @lifted = Carried { seat, at: on_cloth(@drag.pointer) }
+  fn begin(seat: Seat, down: PointerEvent) {
+    if down.button == 0 and @press is none and not game.is_playing { @press = Press { seat, down } }
   }
 
-  fn follow() {
-    at = on_cloth(@drag.pointer)
-    if edit @lifted is some(lifted) { lifted.at = at }
+  fn follow(pointer: PointerEvent) {
+    Press { seat, down, has_strayed } = @press else return
+    if pointer.id != down.id { return }
+    gone = (pointer.client_x - down.client_x).hypot(pointer.client_y - down.client_y)
+    if gone > widest_press and not has_strayed {
+      @press = Press { seat, down, has_strayed: true }
+      if game.week.chairs[seat].is_absent { return }
+      game.lift(seat)
+      @lifted = Carried { seat, at: on_cloth(pointer) }
+    } else if edit @lifted is some(lifted) {
+      lifted.at = on_cloth(pointer)
+    }
   }
 
-  fn drop() {
+  // This doesn't wait for a click, since a phone may send none after a long press.
+  fn release(up: PointerEvent) {
+    if @press?.down.id != up.id { return }
+    follow(up)
     if @carried is some(carried) and @target is some(target) {
       game.change_seats(carried.seat, target)
+    } else if @press is some(press) and not press.has_strayed and not game.is_playing {
+      game.pick(press.seat)
     }
 
     let_go()
@@ -48,18 +56,25 @@ pub view Seats() {
 
   fn let_go() {
     if @carried is not none { game.put_down() }
-    @lifted = none
+    (@press, @lifted) = (none, none)
   }
 
   task let_go_on_escape {
     run while @lifted is not none
 
     await Window.wait_for_key("Escape")
-    @drag.stop()
     let_go()
   }
 
-  <div on.touchmove={if @drag.is_lifted { event.prevent_default() }}>
+  // With its own on.pointerdown, this follows the pointer wherever it goes.
+  <div
+    on.pointerdown={}
+    on.pointermove={follow(event)}
+    on.pointerup={release(event)}
+    on.pointercancel={if @press?.down.id == event.id { let_go() }}
+    on.contextmenu={if event.touch or event.pen { event.prevent_default() } else { let_go() }}
+    on.touchmove={if @lifted is not none { event.prevent_default() }}
+  >
     for seat in @by_height key game.week.chairs[seat].child.name {
       chair = game.week.chairs[seat]
       is_carried = @carried?.seat == seat
@@ -82,11 +97,10 @@ pub view Seats() {
           aria-describedby="habit-{seat}"
           aria-pressed={game.held == seat}
           disabled={game.is_playing}
-          on.click={game.pick(seat)}
-          on.pointerdown={
-            if not (chair.is_absent or game.is_playing) {
-              @drag.begin(seat, event.handle, on_handle: true)
-            }
+          on.pointerdown={begin(seat, event)}
+          on.click={
+            is_by_key = event.click_count == 0
+            if is_by_key { game.pick(seat) }
           }
         >
           <Portrait child={chair.child} seat={seat} unpicked={game.unpicked(seat)}/>
@@ -109,8 +123,8 @@ fn corner_of(seat: Seat, carried: Carried?) -> Point {
   Point { x: F64(x), y: F64(y) }
 }
 
-fn on_cloth(pointer: dragging.Point) -> Point {
+fn on_cloth(pointer: PointerEvent) -> Point {
   cloth = page.rect(".cloth") else panic("the seats are drawn on the cloth")
   scale = F64(cloth_width) / cloth.width
-  Point { x: (pointer.x - cloth.x) * scale, y: (pointer.y - cloth.y) * scale }
+  Point { x: (pointer.client_x - cloth.x) * scale, y: (pointer.client_y - cloth.y) * scale }
 }
