@@ -1,5 +1,5 @@
-import test_tabs { css, wait }
-import ./helpers { change_seats, choose, motto, open_on_tuesday, open_page, seated, serve }
+import test_tabs { BrowserTab, css, role, wait }
+import ./helpers { change_seats, choose, motto, open_on_tuesday, open_page, seated, serve, win }
 
 with test_tabs
 
@@ -173,4 +173,51 @@ test "a week at the Orchard opens on Wednesday, with Olive's and Ruth's puddings
   tab.reload()
   expect tab.texts(css(".goal b")) == ["Wednesday."] and motto(tab) == "Motto: Tidy children"
   expect tab.texts(css(".calendar i")) == ["Olive", "Ruth"]
+}
+
+fn is_warned(tab: BrowserTab) -> Bool {
+  tab.texts(role(:alert)).any(text => text.contains("be saved on this device"))
+}
+
+fn left_at_tables(tab: BrowserTab) -> List<Text> { tab.texts(css("[role=tab] small")) }
+
+// Tuesday's pudding at the Nursery couldn't be saved, and now there's room.
+fn open_after_full() -> BrowserTab {
+  tab = open_on_tuesday()
+  tab.set_storage_full(true)
+  win(tab)
+  expect is_warned(tab)
+  tab.set_storage_full(false)
+  tab
+}
+
+test "once there's room, a tab saves its lunches, though another has been to a different table" {
+  set_time_limit(120s)
+  has_moved = each(false, true)
+  (first, second) = (open_after_full(), open_page())
+  choose(second, "Attic")
+  if has_moved { change_seats(second, 1, 2) }
+  second.close()
+  for _ in 0..2 { win(first) }
+
+  choose(first, "Orchard")
+  win(first)
+  expect not is_warned(first)
+  first.reload()
+  expect left_at_tables(first) == ["2 left", "6 left", "5 left", "6 left", "6 left"]
+  choose(first, "Attic")
+  expect seated(first)
+    == if has_moved { "Basil Alma Clem Dot Ezra Flo" } else { "Alma Basil Clem Dot Ezra Flo" }
+}
+
+test "a warning that's dismissed comes back with the next move that can't be saved" {
+  tab = open_page()
+  tab.set_storage_full(true)
+  for _ in 0..3 {
+    change_seats(tab, 1, 3)
+    expect is_warned(tab)
+    tab.click("Dismiss")
+    wait(1s)
+    expect not is_warned(tab)
+  }
 }
