@@ -1,5 +1,7 @@
 import test_tabs { BrowserTab, css, role, wait }
-import ./helpers { change_seats, choose, motto, open_on_tuesday, open_page, seated, serve, win }
+import ./helpers {
+  change_seats, choose, follow_hints, motto, open_on_tuesday, open_page, seated, serve, win,
+}
 
 with test_tabs
 
@@ -220,4 +222,91 @@ test "a warning that's dismissed comes back with the next move that can't be sav
     wait(1s)
     expect not is_warned(tab)
   }
+}
+
+// Each of these is played by just one of two tabs, though either may look at it.
+type Place = nursery | orchard | first_picnic | attic
+
+fn Place.player(self) -> Int {
+  if self == :attic { 1 } else { 0 }
+}
+
+fn go_to(tab: BrowserTab, place: Place) {
+  match place {
+    :nursery => choose(tab, "Nursery")
+    :orchard => choose(tab, "Orchard")
+    :attic => choose(tab, "Attic")
+    :first_picnic => for control in ["button.picnics", "#picnic-1"] {
+      tab.press_in(css(control), "enter")
+    }
+  }
+}
+
+type Visit = move(Place) | look(is_second_tab: Bool, place: Place)
+
+test "tabs that move at different tables lose nothing to full storage, and warn of each move till then" (
+  while_full: [Visit; 3],
+  with_room: [Visit; 2],
+  last: Place,
+) {
+  set_time_limit(120s)
+  tabs = [open_page(), open_page()]
+  var seatings = Map<Place, Text>()
+  ending: List<Visit> = [:move(last), :move(if last == :attic { :nursery } else { :attic })]
+  for step, visit in while_full[..] + with_room[..] + ending {
+    is_full = step < while_full.size
+    for tab in tabs { tab.set_storage_full(is_full) }
+
+    match visit {
+      :look(is_second_tab, place) => go_to(tabs[if is_second_tab { 1 } else { 0 }], place)
+      :move(place) => {
+        tab = tabs[place.player()]
+        go_to(tab, place)
+        if seatings.get(place) is some(before) { expect seated(tab) == before }
+        if tab.count(css("[role=alert] button")) > 0 { tab.press_in("Dismiss", "enter") }
+        change_seats(tab, 1, 2 + step % 5)
+        seatings[place] = seated(tab)
+        expect is_warned(tab) == is_full
+      }
+    }
+  }
+
+  tabs[0].reload()
+  for place, seating in seatings {
+    go_to(tabs[0], place)
+    expect seated(tabs[0]) == seating
+  }
+}
+
+test "if two tabs move at one table while storage is full, the one that couldn't save says so" {
+  set_time_limit(120s)
+  (first, second) = (open_after_full(), open_page())
+  change_seats(second, 2, 6)
+  for title in ["Nursery", "Attic"] {
+    choose(first, title)
+    first.press_in("Dismiss", "enter")
+    follow_hints(first)
+    expect is_warned(first)
+  }
+
+  first.reload()
+  choose(first, "Nursery")
+  expect seated(first) == "Bert Fred Cora Dev Edie Ada" and not is_warned(first)
+}
+
+test "lunches that couldn't be saved go in even if room was made by erasing the save" {
+  tab = open_after_full()
+  tab.store(:unsent, "pudding", none, is_heard: each(true, false))
+  choose(tab, "Attic")
+  tab.reload()
+  expect left_at_tables(tab)[0] == "4 left"
+}
+
+test "the five tables' save is set aside if it can't be read" {
+  tab = open_page()
+  tab.store(:unsent, "pudding", "custard", is_heard: each(true, false))
+  change_seats(tab, 1, 2)
+  tab.reload()
+  expect seated(tab) == "Bert Ada Cora Dev Edie Fred"
+  expect tab.stored(:unsent, "pudding.unread") == "custard"
 }
