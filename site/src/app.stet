@@ -3,6 +3,7 @@ import ./drawer
 import ./game
 import ./panel/panel { Panel }
 import ./panel/presses
+import ./panel/warning { Warning }
 import ./picnic_drawer
 import ./rules/sitting { Sitting }
 import ./speaker { BrowserSpeaker, Speaker }
@@ -18,5 +19,6 @@ view Page() {
   <main class="room dark" on.mount={presses.drop_strays()} on.keydown.escape={game.put_down()}>
     <Cloth/>
     <Panel/>
+    <Warning/>
   </main>
 }

@@ -68,8 +68,17 @@ pub fn keep(picnic: Picnic, played: Week) {
   stored = copy @kept[picnic - 1].stored
   latest = diary.updated(diary_in(stored) else [], seen, diary.written(played))
   @kept[picnic - 1] = Kept(picnic, stored, unsaved: latest)
+  store_unsaved()
+}
 
-  // There may be room by now for a week that wouldn't go in before.
+pub fn try_again() {
+  if not @has_failed { return }
+  catch_up()
+  store_unsaved()
+}
+
+// There may be room by now for a week that wouldn't go in before.
+fn store_unsaved() {
   for waiting in picnics.all() {
     entries = @kept[waiting - 1].unsaved else continue
     text = json.encode(Saved { diary: entries })
