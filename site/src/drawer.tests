@@ -244,17 +244,16 @@ fn go_to(tab: BrowserTab, place: Place) {
 
 type Visit = move(Place) | look(is_second_tab: Bool, place: Place)
 
-test "tabs that move at different tables lose nothing to full storage, and warn of each move till then" (
-  while_full: [Visit; 3],
-  with_room: [Visit; 2],
-  last: Place,
-) {
+test "tabs that move at different tables lose nothing to full storage, and warn of each move till then" {
   set_time_limit(120s)
+  first: Visit = each(:move(:nursery), :move(:first_picnic), :look(false, :orchard))
+  second: Visit = each(:move(:attic), :look(true, :nursery), :look(true, :first_picnic))
+  (steps_while_full, next) = (each(2, 3), each(Place.nursery, :orchard, :first_picnic))
   tabs = [open_page(), open_page()]
   var seatings = Map<Place, Text>()
-  ending: List<Visit> = [:move(last), :move(if last == :attic { :nursery } else { :attic })]
-  for step, visit in while_full[..] + with_room[..] + ending {
-    is_full = step < while_full.size
+  visits: List<Visit> = [first, first, second, :move(next), :move(:attic)]
+  for step, visit in visits {
+    is_full = step < steps_while_full
     for tab in tabs { tab.set_storage_full(is_full) }
 
     match visit {
