@@ -33,17 +33,17 @@ function misfits() {
     if (is_clipped && element.scrollWidth > element.clientWidth) found.push(element.className);
 
     // The words on the cloth are pinned to it, and may hang over their own buttons.
-    const holder = element.closest(".cloth") ?? element.closest("button, .day, li, p, dialog, main");
+    const holders = element.closest(".cloth") ? "main" : "button, .day, li, p, dialog, main";
+    const holder = element.closest(holders);
     for (const text of element.childNodes) {
       if (text.nodeType !== Node.TEXT_NODE || !text.data.trim() || !holder) continue;
       const range = new Range();
       range.selectNode(text);
       const [words, room] = [range.getBoundingClientRect(), holder.getBoundingClientRect()];
-      const middle_of = (line) => (line.top + line.bottom) / 2;
       const fits =
         words.left >= Math.max(0, room.left) - 0.5 &&
         words.right <= Math.min(390, room.right) + 0.5 &&
-        [...range.getClientRects()].every((line) => middle_of(line) <= room.bottom);
+        [...range.getClientRects()].every((line) => (line.top + line.bottom) / 2 <= room.bottom);
       if (!fits) found.push(text.data);
     }
   }
@@ -99,6 +99,12 @@ await on_phone(async () => {
       await press(`[role=tab]:nth-child(${table})`);
       await shown("[role=alert]");
       await check(size, `table ${table}`);
+    }
+
+    for (const picnic of [7, 10]) {
+      await open(`/?picnic=${picnic}`);
+      await press(".buttons button:nth-child(2)");
+      await check(size, `a hint at the edge of picnic ${picnic}`);
     }
 
     await open("/?picnic=106");

@@ -63,6 +63,8 @@ button[aria-pressed="true"], .target button { outline-color: #87222f; background
 @media (max-width: 32rem), (max-height: 32rem) {
   .age { display: none; }
   .habit { font-size: calc(4.5 * var(--stitch)); line-height: 0.92; }
-  .mark { left: 85%; translate: -50% -25%; }
-  .on-left .mark { left: 15%; }
+
+  /* Large text would run a mark off the screen, whose edge is this far from seat 2's or 5's. */
+  .mark { --room: calc(19 * var(--stitch) + 0.4rem); left: 85%; translate: min(-50%, var(--room) - 100%) -25%; }
+  .on-left .mark { left: 15%; translate: max(-50%, -1 * var(--room)) -25%; }
 }

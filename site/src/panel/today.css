@@ -21,3 +21,9 @@ section { display: grid; gap: 0.6rem; }
 .buttons { display: grid; grid-template-columns: minmax(7rem, 1fr) repeat(3, auto); gap: 0.4rem; }
 .buttons button { min-height: 2.6rem; padding: 0 0.5rem; font-size: 1rem; line-height: 1.1; white-space: normal; }
 .buttons .primary { font-weight: bold; }
+
+/* A phone is only this few letters wide when its text is large. */
+@media (max-width: 19.25rem) {
+  .buttons { grid-template-columns: repeat(3, auto); }
+  .buttons .primary { grid-column: 1 / -1; }
+}
