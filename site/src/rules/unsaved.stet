@@ -7,9 +7,8 @@ pub data Unsaved { replaces: Diary, latest: Diary }
 // Both maps go by a table's name. This is none if another tab has moved at one of the same tables.
 pub fn joined(saved: Map<Text, Diary>, unsaved: Map<Text, Unsaved>) -> Map<Text, Diary>? {
   // Nothing that's done at another table gets in the way.
-  claim (result is none) == any name, moves in unsaved {
-    saved.has(name) and saved.get(name) != moves.replaces
-  }
+  claim (result is none)
+    == any name, moves in unsaved { saved.has(name) and saved.get(name) != moves.replaces }
 
   claim if result is some(all) {
     every name, moves in unsaved { all.get(name) == moves.latest }
