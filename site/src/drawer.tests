@@ -309,3 +309,30 @@ test "the five tables' save is set aside if it can't be read" {
   expect seated(tab) == "Bert Ada Cora Dev Edie Fred"
   expect tab.stored(:unsent, "pudding.unread") == "custard"
 }
+
+const picnics_warning = "Your changes couldn’t be saved on this device."
+const tables_warning = "Your changes couldn't be saved on this device. Dismiss"
+
+test "each kind of save has its own warning, which shows everywhere until there's room" {
+  set_time_limit(120s)
+  tab = open_page()
+  tab.set_storage_full(true)
+  change_seats(tab, 1, 2)
+  expect tab.texts(role(:alert)) == [tables_warning]
+  helpers.choose_picnic(tab, 7)
+  change_seats(tab, 1, 2)
+  expect tab.texts(role(:alert)) == [picnics_warning, tables_warning]
+  tab.click("Dismiss")
+  change_seats(tab, 3, 4)
+  expect tab.texts(role(:alert)) == [picnics_warning]
+  choose(tab, "Nursery")
+  expect tab.texts(role(:alert)) == [picnics_warning, tables_warning]
+
+  tab.set_storage_full(false)
+  change_seats(tab, 5, 6)
+  expect tab.count(role(:alert)) == 0
+  tab.reload()
+  expect seated(tab) == "Bert Ada Cora Dev Fred Edie"
+  helpers.choose_picnic(tab, 7)
+  expect seated(tab) == "Rafi Theo Davy Freda Edith Gita"
+}

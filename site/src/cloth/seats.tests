@@ -302,3 +302,46 @@ test "a hint's marks go when seats change, the bell rings, or another day or tab
 
   expect tab.count(css(".hinted, .mark")) == 0
 }
+
+const bert_stays = "Bert’s seat can never be moved again. It still passes triangles right."
+const cora_is_held = "Who should Cora change places with?"
+
+test "a child who is dropped on a seat's sandwich takes that seat, and on the pudding goes home" {
+  (dish, after) = each((4, "Dev Bert Cora Ada Edie Fred"), (7, "Ada Bert Cora Dev Edie Fred"))
+  tab = open_page()
+  Pointer.mouse.down(tab, middle_of(tab, place(1)))
+  Pointer.mouse.move(tab, middle_of(tab, css(".dish[data-place='{dish}']")))
+  Pointer.mouse.up(tab)
+  expect seated(tab) == after and held(tab) == 0
+}
+
+// Bert has been unpicked, and nobody has pressed On to Tuesday.
+fn open_after_monday() -> BrowserTab {
+  tab = open_page()
+  change_seats(tab, 1, 2)
+  helpers.serve(tab)
+  expect tab.is_visible("On to Tuesday") and helpers.today(tab) == "Monday."
+  tab
+}
+
+test "pressing any seat after a pudding goes on to the next day" {
+  (number, said, holding) = each((3, cora_is_held, 1), (1, bert_stays, 0))
+  tab = open_after_monday()
+  tab.click(place(number))
+  expect helpers.today(tab) == "Tuesday." and narration(tab) == said and held(tab) == holding
+}
+
+test "dragging a child after a pudding goes on to the next day, and moves them" {
+  tab = open_after_monday()
+  tab.drag("Cora, seat 3", "Dev, seat 4")
+  expect helpers.today(tab) == "Tuesday." and seated(tab) == "Bert Ada Dev Cora Edie Fred"
+}
+
+test "a press on an empty place puts down whoever is held, unless it strays over 10 pixels" {
+  (slip, said, holding) = each((20.0, cora_is_held, 1), (6.0, bert_stays, 0))
+  tab = helpers.open_on_tuesday()
+  tab.click("Cora, seat 3")
+  press(tab, :mouse, middle_of(tab, place(1)), slip: slip)
+  expect narration(tab) == said and held(tab) == holding
+  expect seated(tab) == "Bert Ada Cora Dev Edie Fred"
+}

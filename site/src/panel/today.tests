@@ -154,3 +154,27 @@ test "with all the picnics emptied, the button rings the bell" {
 
   expect helpers.narration(tab) == "It was a very quiet lunch."
 }
+
+test "the child who is being unpicked may be excused" {
+  tab = open_page()
+  change_seats(tab, 1, 2)
+  tab.click("Ring the bell")
+  wait(6s)
+  expect helpers.narration(tab) == "Bert may be excused."
+}
+
+test "the page says when one child is left, and when there are none" {
+  set_time_limit(120s)
+  tab = open_page()
+  for _ in 0..5 { helpers.win(tab) }
+
+  expect helpers.today(tab) == "Saturday."
+  expect helpers.narration(tab)
+    == "Only Fred is left, with nowhere else to sit. Ring the bell when you’re ready."
+  helpers.win(tab)
+  expect helpers.narration(tab)
+    == "Everyone has had pudding. “Always ask before leaving the table.”"
+  expect tab.texts(css(".goal")) == [
+    "Sunday. There is nobody left to seat. Lunch has been laid all the same, and the bell on the cloth still rings.",
+  ]
+}
