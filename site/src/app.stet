@@ -6,6 +6,7 @@ import ./panel/presses
 import ./panel/warning { Warning }
 import ./picnic_drawer
 import ./rules/sitting { Sitting }
+import ./sampler_drawer
 import ./speaker { BrowserSpeaker, Speaker }
 
 with Speaker = BrowserSpeaker {}
@@ -13,6 +14,7 @@ with Speaker = BrowserSpeaker {}
 // Nothing rings the bell or saves a week behind the game's back.
 claim never uses Sitting.ring except [game.ring]
 claim never uses drawer.keep except [game.save]
+claim never uses sampler_drawer.keep except [drawer.keep]
 claim never uses picnic_drawer.keep except [drawer.keep]
 
 view Page() {

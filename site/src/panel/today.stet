@@ -76,7 +76,7 @@ pub view Today() {
       <TakeBack/>
     </div>
     <p class="narration" role="status">{narration()}</p>
-    if picnic_drawer.has_failed {
+    if picnic_drawer.is_warning {
       <p class="alert danger" role="alert">"Your changes couldn’t be saved on this device."</p>
     }
   </section>

@@ -1,11 +1,11 @@
 // Says that a move at the five tables couldn't be saved, wherever the page is scrolled to.
-import ../drawer
+import ../sampler_drawer
 
 pub view Warning() {
-  if drawer.is_warning {
+  if sampler_drawer.is_warning {
     <p role="alert">
       <span>"Your changes couldn't be saved on this device. "</span>
-      <button class="link" on.click={drawer.dismiss_warning()}>"Dismiss"</button>
+      <button class="link" on.click={sampler_drawer.dismiss_warning()}>"Dismiss"</button>
     </p>
   }
 }
