@@ -3,7 +3,7 @@ import ./drawer
 import ./game
 import ./panel/panel { Panel }
 import ./panel/presses
-import ./panel/warning { Warning }
+import ./panel/warnings { TablesWarning }
 import ./picnic_drawer
 import ./rules/sitting { Sitting }
 import ./sampler_drawer
@@ -21,6 +21,6 @@ view Page() {
   <main class="room dark" on.mount={presses.drop_strays()} on.keydown.escape={game.put_down()}>
     <Cloth/>
     <Panel/>
-    <Warning/>
+    <TablesWarning/>
   </main>
 }

@@ -6,6 +6,7 @@ import ../rules/progress { next_venue }
 import ../rules/venue { Venue }
 import ../story
 import ./presses { comes_straight_after }
+import ./warnings { PicnicsWarning }
 
 fn narration() -> Text {
   if game.remark is some(remark) { return remark }
@@ -76,9 +77,7 @@ pub view Today() {
       <TakeBack/>
     </div>
     <p class="narration" role="status">{narration()}</p>
-    if picnic_drawer.is_warning {
-      <p class="alert danger" role="alert">"Your changes couldn’t be saved on this device."</p>
-    }
+    <PicnicsWarning/>
   </section>
 }
 

@@ -1,4 +1,4 @@
-p {
+.floating-warning {
   position: fixed;
   inset: auto 1rem 1rem;
   z-index: 3;
