@@ -2,9 +2,9 @@ import ./cloth/cloth { Cloth }
 import ./drawer
 import ./game
 import ./panel/panel { Panel }
-import ./panel/presses
 import ./panel/warnings { TablesWarning }
 import ./picnic_drawer
+import ./presses
 import ./rules/sitting { Sitting }
 import ./sampler_drawer
 import ./speaker { BrowserSpeaker, Speaker }

@@ -2,12 +2,10 @@
 import page
 import ../art/layout { Point, cloth_width, seat_corner, seat_height, seat_width }
 import ../game
+import ../presses
 import ../rules/seating { Chair, Seat }
 import ./portrait { Portrait }
 import ./pinned { Pinned }
-
-// A press that goes further than this many pixels is a drag. How long it lasts makes no difference.
-const widest_press = 10.0
 
 data Press { seat: Seat, down: PointerEvent, has_strayed: Bool = false }
 data Carried { seat: Seat, at: Point }
@@ -30,8 +28,7 @@ pub view Seats() {
   fn follow(pointer: PointerEvent) {
     Press { seat, down, has_strayed } = @press else return
     if pointer.id != down.id { return }
-    gone = (pointer.client_x - down.client_x).hypot(pointer.client_y - down.client_y)
-    if gone > widest_press and not has_strayed {
+    if presses.is_drag(down, pointer) and not has_strayed {
       @press = Press { seat, down, has_strayed: true }
       if game.week.chairs[seat].is_absent { return }
       game.lift(seat)
@@ -98,10 +95,7 @@ pub view Seats() {
           aria-pressed={game.held == seat}
           disabled={game.is_playing}
           on.pointerdown={begin(seat, event)}
-          on.click={
-            is_by_key = event.click_count == 0
-            if is_by_key { game.pick(seat) }
-          }
+          on.click={if presses.is_by_key(event) { game.pick(seat) }}
         >
           <Portrait child={chair.child} seat={seat} unpicked={game.unpicked(seat)}/>
           <span class="age">"aged {chair.child.age()}"</span>

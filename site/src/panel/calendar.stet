@@ -1,4 +1,5 @@
-// The week's six lunches. Pressing one that has been served takes it back.
+// The week's six lunches. Pressing one that has been served takes it back, so presses.stet
+// guards what's marked `data-takes-back`.
 import widgets/dialog
 import ../art/dishes { dish }
 import ../cloth/needlework { Patch }
@@ -11,7 +12,8 @@ pub view Calendar() {
       <li class.today={day == game.morning.day()}>
         if game.week.served.get(day) is some(served) {
           <button
-            class="plain day takes-back"
+            class="plain day"
+            data-takes-back=""
             aria-label="Take back {day_names[day]}"
             data-tip="Take back {day_names[day]}"
             on.click={await ask_to_take_back(day)}
@@ -29,7 +31,7 @@ pub view Calendar() {
       </li>
     }
   </ol>
-  <div class="question"><dialog.ConfirmDialog/></div>
+  <div class="question" data-takes-back=""><dialog.ConfirmDialog/></div>
 }
 
 // Lunch goes on behind the question, here or in another tab, so it may have to be asked again.

@@ -1,11 +1,11 @@
 // Today's goal, the buttons that run a lunch, and a line about what's happening.
 import ../game
 import ../picnic_drawer
+import ../presses
 import ../rules/food { Pudding }
 import ../rules/progress { next_venue }
 import ../rules/venue { Venue }
 import ../story
-import ./presses { comes_straight_after }
 import ./warnings { PicnicsWarning }
 
 fn narration() -> Text {
@@ -82,20 +82,14 @@ pub view Today() {
 }
 
 view TakeBack() {
-  // The last press that counted, unless the player has gone to another control since.
-  var counted: PointerEvent? = none
-
-  fn press(click: PointerEvent) {
-    if @counted is some(earlier) and comes_straight_after(earlier, click) { return }
-    @counted = click
-    if game.latest_day is some(day) { game.take_back(day) }
-  }
+  live guard =
+    presses.repeat_guard(on.press: if game.latest_day is some(day) { game.take_back(day) })
 
   <button
-    class="takes-back"
+    data-takes-back=""
     disabled={game.latest_day is none}
-    on.click={press(event)}
-    on.blur={@counted = none}
+    on.click={@guard.hear(event)}
+    on.blur={@guard.forget()}
   >
     "Take back"
   </button>

@@ -1,5 +1,5 @@
 import test_tabs { BrowserTab, css, wait }
-import ../helpers {
+import ./helpers {
   Pointer, Spot, is_at, lunches_served, middle_of, open_on_phone, store_friday, store_picnic, today,
 }
 
