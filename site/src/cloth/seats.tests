@@ -345,3 +345,15 @@ test "a press on an empty place puts down whoever is held, unless it strays over
   expect narration(tab) == said and held(tab) == holding
   expect seated(tab) == "Bert Ada Cora Dev Edie Fred"
 }
+
+test "a finger that swipes from an empty place doesn't scroll the page under a drag" {
+  tab = open_on_phone(390, 800)
+  tab.store(:unsent, "pudding", `{"diaries":{"nursery":[[1,0,2,3,4,5],[1,0,2,3,4,5]]}}`)
+  Pointer.mouse.down(tab, middle_of(tab, place(3)))
+  Pointer.mouse.move(tab, middle_of(tab, place(4)))
+  from = middle_of(tab, place(1))
+  swipe(tab, from, Spot { ..from, y: from.y - 60.0 })
+  expect scrolled(tab) == 0.0
+  Pointer.mouse.up(tab)
+  expect seated(tab) == "Bert Ada Dev Cora Edie Fred"
+}
