@@ -24,7 +24,7 @@ const widest_press = 10.0
 
 pub fn is_drag(down: PointerEvent, now: PointerEvent) -> Bool { distance(down, now) > widest_press }
 
-pub fn is_by_key(click: PointerEvent) -> Bool { click.click_count == 0 }
+pub fn is_by_key(click_count: Int) -> Bool { click_count == 0 }
 
 fn distance(from: PointerEvent, to: PointerEvent) -> F64 {
   (to.client_x - from.client_x).hypot(to.client_y - from.client_y)
@@ -55,19 +55,19 @@ type Press = aimed(Aim) | stray
 var pressing: Press? = none
 
 // The last press that counted, and its release, for as long as a second half could follow.
-var first_half: (Aim, PointerEvent)? = none
+var first_half: (Aim, browser.PointerEvent)? = none
 
 // These listeners capture, so that they come before any control's own, even in a dialog.
 pub fn drop_strays() {
   window.on_pointerdown(down => begin(down), capture: true)
-  window.on_pointerup(up => if @pressing is :aimed(aim) { remember(aim, plain(up)) }, capture: true)
+  window.on_pointerup(up => if @pressing is :aimed(aim) { remember(aim, up) }, capture: true)
   window.on_click(click => check_click(click), capture: true)
 
   // This would move the focus.
   window.on_mousedown(down => if @pressing is :stray { drop(down) }, capture: true)
 }
 
-action remember(aim: Aim, up: PointerEvent) {
+action remember(aim: Aim, up: browser.PointerEvent) {
   restart if running
 
   @first_half = (aim, up)
@@ -84,12 +84,12 @@ fn is_stray(down: browser.PointerEvent) -> Bool {
   (first, up) = @first_half else return false
   has_closed_dialog = first.dialog is some(dialog) and not dialog.is_connected
   (has_closed_dialog or is_new_taker(first, aim_of(down)))
-    and distance(up, plain(down)) <= widest_double_press
+    and distance(position_of(up), position_of(down)) <= widest_double_press
 }
 
 // A finger clicks whatever is there when it's lifted, which may not be what it touched.
 fn check_click(click: browser.PointerEvent) {
-  if is_by_key(plain(click)) { return }
+  if is_by_key(click.detail) { return }
   press = @pressing.take() else return
   match press {
     :aimed(aim) => if is_new_taker(aim, aim_of(click)) { drop(click) }
@@ -107,8 +107,9 @@ fn aim_of(event: Event) -> Aim {
 }
 
 // The window's listeners get the browser's own event, where a view's handlers get this record.
-fn plain(event: browser.PointerEvent) -> PointerEvent {
-  PointerEvent { client_x: event.client_x, client_y: event.client_y, click_count: event.detail }
+// Any test that gets here has to run in Chromium, so it's asked last.
+fn position_of(event: browser.PointerEvent) -> PointerEvent {
+  PointerEvent { client_x: event.client_x, client_y: event.client_y }
 }
 
 fn drop(event: Event) {

@@ -35,7 +35,7 @@ pub view Seats() {
           aria-pressed={game.held == seat}
           disabled={game.is_playing}
           on.pointerdown={hand.begin(seat, event)}
-          on.click={if presses.is_by_key(event) { game.pick(seat) }}
+          on.click={if presses.is_by_key(event.click_count) { game.pick(seat) }}
         >
           <Portrait child={chair.child} seat={seat} unpicked={game.unpicked(seat)}/>
           <span class="age">"aged {chair.child.age()}"</span>
