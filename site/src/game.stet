@@ -69,7 +69,7 @@ tested claim if @hinted is some(move) {
 tested claim if @revisited is some(index) { @stage == :over and index < @lunch.turns.size }
 
 pub fn look_back(index: Size) {
-  (@held, @remark) = (none, none)
+  put_down()
   @revisited = if @revisited == index { none } else { index }
 }
 
@@ -206,25 +206,30 @@ pub fn hint() {
 
 pub fn pick(seat: Seat) {
   if @is_day_done { lay_table() }
-  if @held is some(first) and first != seat {
-    change_seats(first, seat)
-  } else if @held is none and may_move(seat) {
-    @held = seat
-  } else {
-    @held = none
+  match @held {
+    none => pick_up(seat)
+    some(first) if first == seat => @held = none
+    some(first) => change_seats(first, seat)
   }
 }
 
 pub fn lift(seat: Seat) {
   put_down()
-  if not @is_playing and may_move(seat) { @held = seat }
+  if not @is_playing { pick_up(seat) }
+}
+
+fn pick_up(seat: Seat) {
+  @remark = objection_to_moving(seat)
+  if @remark is none { @held = seat }
 }
 
 pub fn put_down() { (@held, @remark) = (none, none) }
 
 pub fn change_seats(a: Seat, b: Seat) {
   @held = none
-  if @is_playing or a == b or not may_move(a) or not may_move(b) { return }
+  if @is_playing or a == b { return }
+  @remark = objection_to_moving(a) else objection_to_moving(b)
+  if @remark is not none { return }
   clear_cloth()
   if @played.change_seats(a, b) { save() }
 }
@@ -240,14 +245,8 @@ pub fn send_to_own_seats() {
   save()
 }
 
-// If a seat can't be moved, this tells the player why.
-fn may_move(seat: Seat) -> Bool {
+fn objection_to_moving(seat: Seat) -> Text? {
   chair = @week.chairs[seat]
-  @remark = if chair.is_absent {
-    "{chair.child.name}’s seat can never be moved again. It still {chair.child.habit.words}."
-  } else {
-    none
-  }
-
-  not chair.is_absent
+  if not chair.is_absent { return none }
+  "{chair.child.name}’s seat can never be moved again. It still {chair.child.habit.words}."
 }
