@@ -1,9 +1,9 @@
 // A picnic's stitches that never change: daisies and ants round the border, the rug's hem, the
-// plates, and a few things that were brought along.
+// plates, and a few things that were brought along. parlor.stet has the five tables'.
 import ./layout { cloth_height, cloth_width }
 import ./lettering { numerals }
-import ./scenery { plates, ring }
-import ./stitches { Stitch, charted, mirrored, moved, width_of }
+import ./scenery { border, plates, ring }
+import ./stitches { Stitch, charted, moved, width_of }
 import ../rules/picnics
 
 const daisy = """
@@ -128,26 +128,17 @@ pub fn meadow() -> List<Stitch> {
     sewn.append(moved(charted(tuft), x, y))
   }
 
-  left = left_border()
-  left
-    + mirrored(left, cloth_width)
+  border(charted(sun), left_side(), (:red, :white))
     + sewn
     + ring(layout.middle, layout.table_radius, :red)
     + plates()
 }
 
-// The motto goes between the two rules at the top, and the two at the bottom.
-fn left_border() -> List<Stitch> {
-  var sewn = moved(charted(sun), 3, 4) + moved(charted(sun), 3, cloth_height - 11)
+fn left_side() -> List<Stitch> {
+  var sewn = List<Stitch>()
   for y in 17..cloth_height - 16 by 22 { sewn.append(moved(charted(daisy), 3, y)) }
 
   for y in 28..cloth_height - 22 by 22 { sewn.append(moved(charted(ant), 3, y)) }
-
-  for y in [2, 12, cloth_height - 13, cloth_height - 3] {
-    for x in 2..cloth_width / 2 {
-      sewn.push(Stitch { x, y, floss: if x % 4 < 2 { :red } else { :white } })
-    }
-  }
 
   sewn
 }

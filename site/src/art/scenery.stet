@@ -1,94 +1,8 @@
-// The stitches that never change: the border, the table, its plates and a few ornaments.
+// The scenery that every cloth has: a bell, a border and plates. parlor.stet adds the five tables'
+// own, and meadow.stet a picnic's.
 import ../rules/seating { place_count }
 import ./layout { Point, cloth_height, cloth_width }
-import ./stitches { Floss, Stitch, charted, mirrored, moved }
-
-const vine = """
-  ...v...
-  ...v.vv
-  ..v.vv.
-  .vv....
-  vvv.v..
-  rrr.v..
-  rcr.v..
-  .r.v...
-  ...v...
-  vv.v...
-  .vv.v..
-  ....vv.
-  ..v.vvv
-  ..v.rrr
-  ..v.rcr
-  ...v.r.
-  """
-
-const rosette = """
-  ..m.m..
-  ..mmm..
-  mm.m.mm
-  .mmymm.
-  mm.m.mm
-  ..mmm..
-  ..m.m..
-  """
-
-const empty_chair = """
-  n............n
-  n...aaaaaa...n
-  nnnnnnnnnnnnnn
-  n..a..aa..a..n
-  n..a..aa..a..n
-  n..a..aa..a..n
-  n..a..aa..a..n
-  n..a..aa..a..n
-  n.mmmmmmmmmm.n
-  nmmmmmmmmmmmmn
-  nnnnnnnnnnnnnn
-  .n..........n.
-  .naaaaaaaaaan.
-  .n..........n.
-  .n..........n.
-  """
-
-const school = """
-  ..........n..........
-  .........nnn.........
-  ........nnnnn........
-  ........n.y.n...mm...
-  ........nyyyn...mm...
-  ...ttttttttttttttt...
-  ..ttttttttttttttttt..
-  .ttttttttttttttttttt.
-  ttttttttttttttttttttt
-  .aaaaaaaaaaaaaaaaaaa.
-  .aawwwaaaawaaaawwwaa.
-  .aawswaaaaaaaaawswaa.
-  .aawswaaammmaaawswaa.
-  .aawwwaaammmaaawwwaa.
-  .aaaaaaaammyaaaaaaaa.
-  .aaaaaaaammmaaaaaaaa.
-  vvvvvvvvv...vvvvvvvvv
-  """
-
-const swing_tree = """
-  ......vvvvv..........
-  ....vvvvrvvvvv.......
-  ..vvvvvvvvvvvvvvv....
-  .vvrvvvvvvvrvvvvvvv..
-  vvvvvvvrvvvvvvvrvvvv.
-  vvvvvvvvvvvvvvvvvvvvv
-  .vvrvvnvvvrvvvvvvrvv.
-  ..vvvvnnvnnnnnnnnnn..
-  ....v.nnnn...a...a...
-  ......nn.....a...a...
-  ......nn.....a...a...
-  ......nn.....a...a...
-  ......nn.....a...a...
-  ......nn....mmmmmmm..
-  ......nn.............
-  ..r..nnnn............
-  vvvvvvvvvvvvvvvvvvvvv
-  """
+import ./stitches { Floss, Stitch, mirrored, moved }
 
 pub const bell = """
   .....nn.....
@@ -104,33 +18,18 @@ pub const bell = """
   .....nn.....
   """
 
-pub fn scenery() -> List<Stitch> {
-  ornaments = moved(charted(empty_chair), 91, 17)
-    + moved(charted(school), 17, 134)
-    + moved(charted(swing_tree), 158, 134)
-
-  left = left_border()
-  left + mirrored(left, cloth_width) + ornaments + laid_table()
-}
-
-// The motto goes between the two rules at the top, and the two at the bottom.
-fn left_border() -> List<Stitch> {
-  var sewn = moved(charted(rosette), 3, 4) + moved(charted(rosette), 3, cloth_height - 11)
-  for y in 15..cloth_height - 16 by 16 { sewn.append(moved(charted(vine), 3, y)) }
-
+// The right half mirrors the left. The motto goes between the two striped rules at the top, and the
+// two at the bottom.
+pub fn border(corner: [Stitch], left_side: [Stitch], stripes: (Floss, Floss)) -> List<Stitch> {
+  var left = moved(corner, 3, 4) + moved(corner, 3, cloth_height - 11)
+  left.extend(left_side)
   for y in [2, 12, cloth_height - 13, cloth_height - 3] {
     for x in 2..cloth_width / 2 {
-      sewn.push(Stitch { x, y, floss: if x % 4 < 2 { :moss } else { :wine } })
+      left.push(Stitch { x, y, floss: if x % 4 < 2 { stripes.0 } else { stripes.1 } })
     }
   }
 
-  sewn
-}
-
-fn laid_table() -> List<Stitch> {
-  ring(layout.middle, layout.table_radius, :brown)
-    + ring(layout.middle, layout.table_radius - 1.0, :crust)
-    + plates()
+  left + mirrored(left, cloth_width)
 }
 
 pub fn plates() -> List<Stitch> {
@@ -153,5 +52,3 @@ pub fn ring(center: Point, radius: F64, floss: Floss) -> List<Stitch> {
 
   sewn
 }
-
-expect scenery().all(stitch => 0 <= stitch.x < cloth_width and 0 <= stitch.y < cloth_height)

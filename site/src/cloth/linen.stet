@@ -1,7 +1,7 @@
 // The cloth's bottom layer. It never changes during a week, so the browser paints it once.
 import ../art/layout { cloth_height, cloth_width }
 import ../art/meadow
-import ../art/scenery
+import ../art/parlor
 import ../rules/picnics { Picnic }
 import ../rules/seating { place_count }
 import ./needlework { Stitches }
@@ -33,7 +33,7 @@ pub view Linen(is_picnic: Bool) {
     if is_picnic { <Rug/> }
     <rect width="100%" height="100%" filter="url(#slubs)"/>
     <rect width="100%" height="100%" fill="url(#weave)"/>
-    <Stitches sewn={if is_picnic { meadow.meadow() } else { scenery.scenery() }}/>
+    <Stitches sewn={if is_picnic { meadow.meadow() } else { parlor.parlor() }}/>
     for place in 0..place_count { <Arrow between={F64(place) + 0.5}/> }
   </svg>
 }

@@ -28,5 +28,5 @@ test "a picnic has its own cloth, with its number on it, and a table has neither
   expect helpers.draws(tab, ".layer", meadow.meadow())
   helpers.choose(tab, "Orchard")
   expect tab.count(css(".picnic, .picnic-number, [fill='url(#gingham)']")) == 0
-  expect helpers.draws(tab, ".layer", scenery.scenery())
+  expect helpers.draws(tab, ".layer", parlor.parlor())
 }
