@@ -78,7 +78,7 @@ pub fn explore(monday: Week) -> Explored {
 
 pub fn Explored.monday_wins(self) -> Int { @mornings[0].wins.size }
 
-// Expects all that the ticket asks of one picnic, and that README.md asks of any table's menus.
+// Expects all that README.md's rules ask of one picnic, and of any table's menus.
 pub fn check_picnic(packed: Hamper) -> Explored {
   monday = packed.monday()
   expect packed.children.map(child => child.age()) == [5, 6, 7, 8, 9, 10]

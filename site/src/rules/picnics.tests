@@ -2,8 +2,8 @@ import codec
 import sha256
 import ./diary { Diary }
 import ./explorer { check_picnic, explore, hints_lead_to_the_bell, order_of }
+import ./notation { diary_after, lunches_of }
 import ./seating { Habit }
-import ./week { Week }
 
 expect picnic_count == 200
 
@@ -60,14 +60,6 @@ fn seal_of(picnic: Picnic) -> Text {
   "{picnic} {codec.hex(hash[..8])} {whole_week}"
 }
 
-fn lunches_of(played: Week) -> Text {
-  played.served
-    .map(
-      served => "{served.chairs.map(chair => "{chair.child.height}").join("")}:{served.child().name}"
-    )
-    .join(" ")
-}
-
 // If a line differs, undo the change to picnics.txt or to the rules. If there's none, the picnic is
 // new, so add the line that this prints.
 test "a picnic's number still means the same table, where the same lunches feed the same children" {
@@ -80,9 +72,7 @@ expect seals.lines().size == picnic_count
 
 // What a player who has emptied the picnic has saved.
 pub fn emptied_diary(picnic: Picnic) -> Diary {
-  lunches = seals.lines()[picnic - 1].split(' ').list()[2..]
-  entries: Diary = lunches.map(word => word.cut(':').0.bytes.map(digit => Int(digit - '0')))
-  entries + entries[5..]
+  diary_after(seals.lines()[picnic - 1].split(' ').list()[2..])
 }
 
 test "a whole week that was saved at each picnic opens in full" {
