@@ -1,8 +1,6 @@
 import test_tabs { BrowserTab, css }
-import ./helpers {
-  change_seats, choose, is_at, narration, open_on_tuesday, open_page, open_picnic, scene_on, seated,
-  today, win,
-}
+import ./helpers/playing { change_seats, choose, open_on_tuesday, open_page, open_picnic, win }
+import ./helpers/reading { is_at, narration, scene_on, seated, today }
 
 with test_tabs
 

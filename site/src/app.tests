@@ -1,8 +1,10 @@
 import test_tabs { BrowserTab, css, open_tab, wait }
-import ./helpers { open_on_phone, plates, seated }
+import ./helpers/playing { change_seats, open_on_phone, open_on_tuesday }
+import ./helpers/reading { is_at, motto, plates, seated, tips_by_keyboard, today }
+import ./helpers/saves { five_emptied_tables, store_picnic }
 import ./panel/manners { small_print }
-import ./rules/seating { Habit }
 import ./rules/picnics
+import ./rules/seating { Habit }
 
 with test_tabs
 
@@ -72,7 +74,7 @@ test "a lunch plays to its end with the sound on, and the next starts after it's
   set_time_limit(120s)
   tab = open_tab("/")
   tab.set_frame_rate(4)
-  helpers.change_seats(tab, 1, 2)
+  change_seats(tab, 1, 2)
   tab.click("Ring the bell")
   wait(20s)
   expect tab.is_visible("On to Tuesday")
@@ -141,7 +143,7 @@ test "a phone on its side plays Monday with no scrolling" {
     expect_lunch_in_view(tab, width, height)
   }
 
-  expect helpers.motto(tab) == "Motto: Always"
+  expect motto(tab) == "Motto: Always"
   expect not tab.overflows_horizontally(css("[role=tablist]"))
 }
 
@@ -175,12 +177,12 @@ test "the four buttons fit one row on a phone, and stay put as the first one's l
 
 test "every tooltip can be reached by keyboard, unless How to play says the same" {
   set_time_limit(120s)
-  tab = helpers.open_on_tuesday()
+  tab = open_on_tuesday()
   if each(false, true) {
     for label in ["Ring the bell", "Skip ahead"] { tab.click(label) }
   }
 
-  known = helpers.tips_by_keyboard(tab) + Habit.all.map(habit => "{small_print(habit)}")
+  known = tips_by_keyboard(tab) + Habit.all.map(habit => "{small_print(habit)}")
   others = known.map(tip => ":not([data-tip='{tip}'])").join("")
   expect tab.count(css("[data-tip]")) > 0 and tab.count(css("[data-tip]{others}")) == 0
 }
@@ -193,7 +195,7 @@ test "a phone chooses the last picnic from the basket and wins its Monday, eithe
   expect not tab.overflows_horizontally(css("html, .basket, .basket .all, .basket button"))
   tab.scroll_by(css(".basket header"), 0.0, 300.0)
   tab.tap("Picnic 200, untouched")
-  expect helpers.is_at(tab, 200)
+  expect is_at(tab, 200)
   expect tab.texts(css(".turns .who small")) == plates(tab)[..6].map(label => "brings {label}")
   expect tab.texts(css(".calendar .fare"))
     == picnics.hamper_for(200).menus.map(menu => "{menu.pudding.label} for {menu.price.label}")
@@ -201,20 +203,20 @@ test "a phone chooses the last picnic from the basket and wins its Monday, eithe
   for _ in 0..12 {
     expect not tab.overflows_horizontally(css("html, .choices, .calendar .day"))
     if width > height { expect_lunch_in_view(tab, width, height) }
-    if helpers.today(tab) == "Tuesday." { break }
+    if today(tab) == "Tuesday." { break }
     if tab.is_enabled("Hint") { tab.tap("Hint") }
     if tab.count(css(".hinted")) == 0 { tab.tap(css(".buttons .primary")) }
     for mark in tab.texts(css(".mark")) { tab.tap(css(".seat button", showing: mark)) }
   }
 
-  expect helpers.today(tab) == "Tuesday." and tab.count(css(".holes")) == 1
+  expect today(tab) == "Tuesday." and tab.count(css(".holes")) == 1
 }
 
 test "the tables and Picnics stay in one row on a phone, even when all are emptied" {
   set_time_limit(120s)
   tab = open_on_phone(390, 800)
-  tab.store(:unsent, "pudding", helpers.five_emptied_tables())
-  for picnic in picnics.all() { helpers.store_picnic(tab, picnic, 6, is_heard: false) }
+  tab.store(:unsent, "pudding", five_emptied_tables())
+  for picnic in picnics.all() { store_picnic(tab, picnic, 6, is_heard: false) }
 
   tab.visit("/?picnic=200")
   expect tab.texts(css(".choices small"))

@@ -1,7 +1,10 @@
 import test_tabs { BrowserTab, css, role, wait }
-import ./helpers {
-  change_seats, choose, follow_hints, motto, open_on_tuesday, open_page, seated, serve, win,
+import ./helpers/playing {
+  change_seats, choose, choose_picnic, follow_hints, open_at, open_on_tuesday, open_page, serve,
+  win,
 }
+import ./helpers/reading { motto, seated }
+import ./helpers/saves { five_emptied_tables }
 
 with test_tabs
 
@@ -157,14 +160,14 @@ test "whatever a tab does, a lunch that it hasn't seen is kept" {
 
 test "five finished weeks that were saved earlier still open as finished" {
   tab = open_page()
-  tab.store(:unsent, "pudding", helpers.five_emptied_tables())
+  tab.store(:unsent, "pudding", five_emptied_tables())
   tab.reload()
   expect tab.count(css("[role=tab] small", text: "emptied")) == 5
   expect motto(tab) == "Motto: Thank you for having had us"
 }
 
 test "a week at the Orchard opens on Wednesday, with Olive's and Ruth's puddings" {
-  tab = helpers.open_at(:orchard)
+  tab = open_at(:orchard)
   for (a, b) in [(1, 3), (4, 6)] { change_seats(tab, a, b) }
   expect seated(tab) == "Olive Ned Mei Ruth Quinn Pip"
   serve(tab)
@@ -319,7 +322,7 @@ test "each kind of save has its own warning, which shows everywhere until there'
   tab.set_storage_full(true)
   change_seats(tab, 1, 2)
   expect tab.texts(role(:alert)) == [tables_warning]
-  helpers.choose_picnic(tab, 7)
+  choose_picnic(tab, 7)
   change_seats(tab, 1, 2)
   expect tab.texts(role(:alert)) == [picnics_warning, tables_warning]
   tab.click("Dismiss")
@@ -333,6 +336,6 @@ test "each kind of save has its own warning, which shows everywhere until there'
   expect tab.count(role(:alert)) == 0
   tab.reload()
   expect seated(tab) == "Bert Ada Cora Dev Fred Edie"
-  helpers.choose_picnic(tab, 7)
+  choose_picnic(tab, 7)
   expect seated(tab) == "Rafi Theo Davy Freda Edith Gita"
 }

@@ -1,5 +1,6 @@
 import test_tabs { becomes_true, css, wait }
-import ./helpers { narration, open_page, plates, seated }
+import ./helpers/playing { follow_hints, open_on_tuesday, open_page, serve }
+import ./helpers/reading { motto, narration, plates, seated }
 
 with test_tabs
 
@@ -55,7 +56,7 @@ test "nobody moves during lunch, and a move afterward clears the threads" {
   expect tab.is_disabled("Ada, seat 1")
   tab.click("Skip ahead")
   expect tab.count(css(".thread")) == 18
-  helpers.change_seats(tab, 1, 3)
+  playing.change_seats(tab, 1, 3)
   expect seated(tab) == "Cora Bert Ada Dev Edie Fred"
   expect plates(tab)[..3] == ["cheese", "strawberry jam", "sardine"]
   expect tab.count(css(".thread")) == 0
@@ -94,7 +95,7 @@ test "a hint names a child and a seat, and then says when to ring" {
   tab = open_page()
   tab.click("Hint")
   expect narration(tab) == "Perhaps Bert would be more comfortable in seat 1."
-  helpers.change_seats(tab, 2, 1)
+  playing.change_seats(tab, 2, 1)
   expect seated(tab) == "Bert Ada Cora Dev Edie Fred"
   tab.click("Hint")
   expect narration(tab) == "Everyone is sitting just as they should. Ring the bell."
@@ -117,13 +118,13 @@ test "a whole week empties the table and finishes the motto, and Sunday's bell s
   set_time_limit(120s)
   tab = open_page()
   for tomorrow in ["Tuesday", "Wednesday", "Thursday", "Friday", "Saturday", "Sunday"] {
-    helpers.follow_hints(tab)
-    helpers.serve(tab)
+    follow_hints(tab)
+    serve(tab)
     tab.click("On to {tomorrow}")
   }
 
   expect tab.count(css(".holes")) == 6 and tab.is_disabled("Hint")
-  expect helpers.motto(tab) == "Motto: Always ask before leaving the table"
+  expect motto(tab) == "Motto: Always ask before leaving the table"
   tab.click("The stitched bell")
   wait(20s)
   expect narration(tab) == "It was a very quiet lunch."
@@ -135,7 +136,7 @@ test "a whole week empties the table and finishes the motto, and Sunday's bell s
 
 test "pressing things at random never breaks the page" {
   set_time_limit(120s)
-  tab = helpers.open_on_tuesday()
+  tab = open_on_tuesday()
   tab.run_random_steps(80)
   expect tab.count(css(".dish")) == 7 and tab.count(css(".seat")) == 6
 }
@@ -143,7 +144,7 @@ test "pressing things at random never breaks the page" {
 test "a child who is being dragged is unpicked in their own seat" {
   set_time_limit(120s)
   tab = open_page()
-  helpers.change_seats(tab, 1, 2)
+  playing.change_seats(tab, 1, 2)
   tab.hover("Bert, seat 1")
   tab.pointer_down()
   tab.hover("Dev, seat 4")

@@ -1,5 +1,6 @@
 import test_tabs { BrowserTab, becomes_true, open_tab, wait }
-import ./helpers { change_seats, narration }
+import ./helpers/playing { change_seats, open_on_tuesday }
+import ./helpers/reading { narration }
 
 type FakeSpeaker {}
 
@@ -36,7 +37,7 @@ test "turning Sound off ends a tune at once, and turning it straight back on doe
 }
 
 test "nothing is played while Sound is off" {
-  tab = helpers.open_on_tuesday()
+  tab = open_on_tuesday()
   expect not tab.is_checked("Sound") and Speaker.play.calls.size == 0
 }
 

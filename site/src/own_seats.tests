@@ -1,8 +1,9 @@
 import test_tabs { BrowserTab, css }
-import ./helpers {
-  change_seats, narration, open_at, open_basket, open_on_tuesday, open_page, open_picnic, plates,
-  seated, serve, today,
+import ./helpers/playing {
+  change_seats, open_at, open_basket, open_on_tuesday, open_page, open_picnic, serve,
 }
+import ./helpers/reading { narration, plates, seated, today }
+import ./helpers/saves { five_emptied_tables, save_after, store_picnic }
 
 with test_tabs
 
@@ -88,7 +89,7 @@ test "Own seats is disabled from the bell until the next day, and takes back no 
 
 test "Own seats is disabled at an emptied table, even after its quiet lunch" {
   tab = open_page()
-  tab.store(:unsent, "pudding", helpers.five_emptied_tables())
+  tab.store(:unsent, "pudding", five_emptied_tables())
   expect today(tab) == "Sunday." and tab.is_disabled("Own seats")
   for label in ["The stitched bell", "Skip ahead"] { tab.click(label) }
   expect tab.is_disabled("Own seats") and tab.is_disabled("Hint")
@@ -142,9 +143,9 @@ test "Own seats in a second tab leaves a picnic untouched in both" {
 test "Own seats doesn't erase a lunch that its tab has missed" {
   tab = open_picnic(7)
   change_seats(tab, 1, 2)
-  helpers.store_picnic(tab, 7, 1, is_heard: false)
+  store_picnic(tab, 7, 1, is_heard: false)
   expect today(tab) == "Monday."
   tab.click("Own seats")
   expect today(tab) == "Tuesday." and narration(tab) != sent_back
-  expect tab.stored(:unsent, "pudding-picnic/7") == helpers.save_after(7, 1)
+  expect tab.stored(:unsent, "pudding-picnic/7") == save_after(7, 1)
 }

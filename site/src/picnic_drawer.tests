@@ -1,8 +1,7 @@
 import test_tabs { BrowserTab, css, role, wait }
-import ./helpers {
-  change_seats, choose, follow_hints, is_at, open_page, open_picnic, seated, serve, store_picnic,
-  today, win,
-}
+import ./helpers/playing { change_seats, follow_hints, open_page, open_picnic, win }
+import ./helpers/reading { is_at, seated, today }
+import ./helpers/saves { store_picnic }
 
 with test_tabs
 

@@ -1,7 +1,8 @@
 import test_tabs { BrowserTab, css, wait }
-import ./helpers {
-  Pointer, Spot, is_at, lunches_served, middle_of, open_on_phone, store_friday, store_picnic, today,
-}
+import ./helpers/playing { open_on_phone }
+import ./helpers/pointers { Pointer, Spot, middle_of }
+import ./helpers/reading { is_at, lunches_served, today }
+import ./helpers/saves { five_emptied_tables, store_friday, store_picnic }
 
 with test_tabs
 
@@ -158,7 +159,7 @@ test "a double press on Go back doesn't also answer the question when it's asked
   tab = open_on_phone(390, 800)
   store_friday(tab)
   spot = open_dialog(tab, "Take back Wednesday", "Go back")
-  tab.store(:unsent, "pudding", helpers.five_emptied_tables())
+  tab.store(:unsent, "pudding", five_emptied_tables())
   for pause in [900ms, 1s] {
     pointer.press(tab, spot)
     wait(pause)

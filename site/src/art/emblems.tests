@@ -1,4 +1,4 @@
-import ../helpers { arrow_in }
+import ../helpers/arrows { arrow_in }
 
 // What an emblem has to show, if its habit's words have that phrase. In the two about size, the
 // child is blue and the other is red.

@@ -1,6 +1,7 @@
 // Lunches at every table, checked by a reader who has only the page to go by.
 import test_tabs { BrowserTab, becomes_true, css }
-import ../helpers { follow_hints, narration, open_at, plates, scene_on }
+import ../helpers/playing { follow_hints, open_at, open_picnic }
+import ../helpers/reading { narration, plates, scene_on }
 import ../reader { Scene, crusts, is_among, triangles }
 import ../rules/samplers { Sampler }
 
@@ -110,7 +111,7 @@ test "every lunch of a week goes as the cloth says, and each habit is seen to sw
 
 test "every lunch of a week at a picnic goes as the cloth says" {
   set_time_limit(240s)
-  tab = helpers.open_picnic(148)
+  tab = open_picnic(148)
   _ = review_lunch(tab)
   for tomorrow in ["Tuesday", "Wednesday", "Thursday", "Friday", "Saturday", "Sunday"] {
     follow_hints(tab)

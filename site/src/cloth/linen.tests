@@ -1,6 +1,7 @@
 import math
 import test_tabs { css }
-import ../helpers { open_page }
+import ../helpers/playing { choose, open_page, open_picnic }
+import ../helpers/reading { draws }
 
 test "the seven arrows point clockwise, as How to play says" with test_tabs {
   tab = open_page()
@@ -21,12 +22,12 @@ test "the seven arrows point clockwise, as How to play says" with test_tabs {
 
 test "a picnic has its own cloth, with its number on it, and a table has neither" with test_tabs {
   picnic: picnics.Picnic = each(1, 58, 200)
-  tab = helpers.open_picnic(picnic)
+  tab = open_picnic(picnic)
   expect tab.name_of(css(".picnic-number")) == "Picnic {picnic}"
-  expect helpers.draws(tab, ".picnic-number", meadow.label(picnic))
+  expect draws(tab, ".picnic-number", meadow.label(picnic))
   expect tab.count(css(".cloth.picnic [fill='url(#gingham)']")) == 1
-  expect helpers.draws(tab, ".layer", meadow.meadow())
-  helpers.choose(tab, "Orchard")
+  expect draws(tab, ".layer", meadow.meadow())
+  choose(tab, "Orchard")
   expect tab.count(css(".picnic, .picnic-number, [fill='url(#gingham)']")) == 0
-  expect helpers.draws(tab, ".layer", parlor.parlor())
+  expect draws(tab, ".layer", parlor.parlor())
 }

@@ -1,5 +1,6 @@
 import test_tabs { BrowserTab, css, wait }
-import ../helpers { draws, open_at, open_on_tuesday, open_page, plates }
+import ../helpers/playing { open_at, open_on_tuesday, open_page }
+import ../helpers/reading { draws, plates }
 import ../rules/samplers { Sampler }
 
 with test_tabs

@@ -2,10 +2,9 @@ import json
 import test_tabs { BrowserTab, becomes_true, css, wait }
 import ../art/layout { Point }
 import ../art/stitches { Floss, Stitch }
-import ../helpers {
-  Arrow, arrow_in, change_seats, draws, follow_hints, motto, narration, open_at, open_on_tuesday,
-  open_page, seated, serve,
-}
+import ../helpers/arrows { Arrow, arrow_in }
+import ../helpers/playing { change_seats, follow_hints, open_at, open_on_tuesday, open_page, serve }
+import ../helpers/reading { draws, motto, narration, scene_on, seated }
 import ../reader { read_pinafore }
 import ../rules/samplers { Sampler }
 import ../rules/seating { Place }
@@ -138,7 +137,7 @@ fn points_along(arrow: Arrow, from: Point, to: Point) -> Bool {
 // Returns how many arrows there are.
 fn check_arrows(tab: BrowserTab) -> Int {
   var arrows = 0
-  for seat, sitter in helpers.scene_on(tab).sitters {
+  for seat, sitter in scene_on(tab).sitters {
     some(:passes(_, steps) | :reaches(steps)) = read_pinafore(sitter.words) else continue
     other = (seat + steps).floor_mod(7)
     arrow = arrow_at(tab, seat + 1) else panic("that habit has no arrow")

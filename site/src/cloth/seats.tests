@@ -1,7 +1,8 @@
 import test_tabs { BrowserTab, css, wait }
-import ../helpers {
-  Pointer, Spot, change_seats, compass, middle_of, narration, open_on_phone, open_page, seated,
-}
+import ../helpers/arrows { compass }
+import ../helpers/playing { change_seats, open_on_phone, open_on_tuesday, open_page, serve }
+import ../helpers/pointers { Pointer, Spot, middle_of }
+import ../helpers/reading { narration, seated, today }
 
 with test_tabs
 
@@ -319,8 +320,8 @@ test "a child who is dropped on a seat's sandwich takes that seat, and on the pu
 fn open_after_monday() -> BrowserTab {
   tab = open_page()
   change_seats(tab, 1, 2)
-  helpers.serve(tab)
-  expect tab.is_visible("On to Tuesday") and helpers.today(tab) == "Monday."
+  serve(tab)
+  expect tab.is_visible("On to Tuesday") and today(tab) == "Monday."
   tab
 }
 
@@ -328,18 +329,18 @@ test "pressing any seat after a pudding goes on to the next day" {
   (number, said, holding) = each((3, cora_is_held, 1), (1, bert_stays, 0))
   tab = open_after_monday()
   tab.click(place(number))
-  expect helpers.today(tab) == "Tuesday." and narration(tab) == said and held(tab) == holding
+  expect today(tab) == "Tuesday." and narration(tab) == said and held(tab) == holding
 }
 
 test "dragging a child after a pudding goes on to the next day, and moves them" {
   tab = open_after_monday()
   tab.drag("Cora, seat 3", "Dev, seat 4")
-  expect helpers.today(tab) == "Tuesday." and seated(tab) == "Bert Ada Dev Cora Edie Fred"
+  expect today(tab) == "Tuesday." and seated(tab) == "Bert Ada Dev Cora Edie Fred"
 }
 
 test "a press on an empty place puts down whoever is held, unless it strays over 10 pixels" {
   (slip, said, holding) = each((20.0, cora_is_held, 1), (6.0, bert_stays, 0))
-  tab = helpers.open_on_tuesday()
+  tab = open_on_tuesday()
   tab.click("Cora, seat 3")
   press(tab, :mouse, middle_of(tab, place(1)), slip: slip)
   expect narration(tab) == said and held(tab) == holding

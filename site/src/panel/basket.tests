@@ -1,8 +1,9 @@
 import test_tabs { BoundingBox, BrowserTab, css, wait }
-import ../helpers {
-  change_seats, choose, choose_picnic, follow_hints, is_at, motto, open_basket, open_page,
-  open_picnic, seated, store_picnic, today, win,
+import ../helpers/playing {
+  change_seats, choose, choose_picnic, follow_hints, open_basket, open_page, open_picnic, win,
 }
+import ../helpers/reading { is_at, motto, seated, today }
+import ../helpers/saves { store_picnic }
 
 with test_tabs
 

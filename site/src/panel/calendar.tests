@@ -1,8 +1,7 @@
 import json
 import test_tabs { BrowserTab, becomes_true, css, wait }
-import ../helpers {
-  change_seats, follow_hints, motto, narration, open_on_tuesday, open_page, plates, seated, serve,
-}
+import ../helpers/playing { change_seats, follow_hints, open_on_tuesday, open_page, serve }
+import ../helpers/reading { motto, narration, plates, seated, tips_by_keyboard }
 import ../rules/diary { Diary }
 import ../rules/seating { Seat }
 
@@ -105,5 +104,5 @@ test "a pudding that another tab wins behind the question is asked about too" {
 }
 
 test "the keyboard can find out a later day's price" {
-  expect helpers.tips_by_keyboard(open_page()).has("apple pie, for cheese")
+  expect tips_by_keyboard(open_page()).has("apple pie, for cheese")
 }

@@ -1,8 +1,9 @@
 import test_tabs { css }
-import ../helpers { change_seats, draws, open_at, open_page }
+import ../helpers/playing { change_seats, open_at, open_page }
+import ../helpers/reading { draws }
 import ../reader { read_pinafore, read_small_print }
-import ../rules/samplers { Sampler }
 import ../rules/food { Food, Pudding, Sandwich }
+import ../rules/samplers { Sampler }
 
 test "the rules explain each habit at the table" with test_tabs {
   tab = open_page()

@@ -1,5 +1,7 @@
 import test_tabs { BrowserTab, css, wait }
-import ../helpers { change_seats, lunches_served, motto, open_on_tuesday, open_page, seated, serve }
+import ../helpers/playing { change_seats, choose_picnic, open_on_tuesday, open_page, serve, win }
+import ../helpers/reading { is_at, lunches_served, motto, seated, today }
+import ../helpers/saves { five_emptied_tables, store_friday, store_picnic }
 import ../rules/picnics
 
 with test_tabs
@@ -22,7 +24,7 @@ test "a double click on Take back takes back one lunch, and a later press takes 
 fn open_on_friday() -> BrowserTab {
   tab = open_page()
   tab.set_frame_rate(4)
-  helpers.store_friday(tab)
+  store_friday(tab)
   tab
 }
 
@@ -115,35 +117,35 @@ test "a lunch that's rung straight after Take back can be taken back at once" {
 test "the first picnic is emptied by following the hints, and Next table opens the second" {
   set_time_limit(120s)
   tab = open_page()
-  helpers.choose_picnic(tab, 1)
-  expect helpers.is_at(tab, 1) and helpers.today(tab) == "Monday."
+  choose_picnic(tab, 1)
+  expect is_at(tab, 1) and today(tab) == "Monday."
   expect tab.count(css(".seat")) == 6 and tab.name_of(css(".picnic-number")) == "Picnic 1"
   for label in ["Ring the bell", "Skip ahead"] { tab.click(label) }
 
   expect tab.count(css(".holes")) == 0 and tab.is_visible("Ring the bell")
-  for _ in 0..6 { helpers.win(tab) }
+  for _ in 0..6 { win(tab) }
 
   expect tab.count(css(".holes")) == 6
   expect motto(tab) == "Motto: Kindly leave only a flattened patch"
   expect tab.texts(css("button.picnics")) == ["Picnics 1 emptied"]
   tab.click("Next table")
-  expect helpers.is_at(tab, 2) and helpers.today(tab) == "Monday."
+  expect is_at(tab, 2) and today(tab) == "Monday."
 }
 
 fn open_emptied(address: Str, emptied: [picnics.Picnic]) -> BrowserTab {
   tab = open_page()
-  tab.store(:unsent, "pudding", helpers.five_emptied_tables())
-  for picnic in emptied { helpers.store_picnic(tab, picnic, 6, is_heard: false) }
+  tab.store(:unsent, "pudding", five_emptied_tables())
+  for picnic in emptied { store_picnic(tab, picnic, 6, is_heard: false) }
 
   tab.visit(address)
-  expect helpers.today(tab) == "Sunday."
+  expect today(tab) == "Sunday."
   tab
 }
 
 test "with picnics 200, 1 and 2 emptied, Next table opens 3 from the last, and from the Attic" {
   tab = open_emptied(each("/?picnic=200", "/"), [200, 1, 2])
   tab.click("Next table")
-  expect helpers.is_at(tab, 3)
+  expect is_at(tab, 3)
 }
 
 test "with all the picnics emptied, the button rings the bell" {
@@ -152,7 +154,7 @@ test "with all the picnics emptied, the button rings the bell" {
   expect tab.texts(css("button.picnics")) == ["Picnics 200 emptied"]
   for label in ["Ring the bell", "Skip ahead"] { tab.click(label) }
 
-  expect helpers.narration(tab) == "It was a very quiet lunch."
+  expect reading.narration(tab) == "It was a very quiet lunch."
 }
 
 test "the child who is being unpicked may be excused" {
@@ -160,19 +162,19 @@ test "the child who is being unpicked may be excused" {
   change_seats(tab, 1, 2)
   tab.click("Ring the bell")
   wait(6s)
-  expect helpers.narration(tab) == "Bert may be excused."
+  expect reading.narration(tab) == "Bert may be excused."
 }
 
 test "the page says when one child is left, and when there are none" {
   set_time_limit(120s)
   tab = open_page()
-  for _ in 0..5 { helpers.win(tab) }
+  for _ in 0..5 { win(tab) }
 
-  expect helpers.today(tab) == "Saturday."
-  expect helpers.narration(tab)
+  expect today(tab) == "Saturday."
+  expect reading.narration(tab)
     == "Only Fred is left, with nowhere else to sit. Ring the bell when you’re ready."
-  helpers.win(tab)
-  expect helpers.narration(tab)
+  win(tab)
+  expect reading.narration(tab)
     == "Everyone has had pudding. “Always ask before leaving the table.”"
   expect tab.texts(css(".goal")) == [
     "Sunday. There is nobody left to seat. Lunch has been laid all the same, and the bell on the cloth still rings.",

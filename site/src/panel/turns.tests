@@ -1,5 +1,6 @@
 import test_tabs { css, wait }
-import ../helpers { change_seats, narration, open_page, plates }
+import ../helpers/playing { change_seats, open_page }
+import ../helpers/reading { narration, plates }
 
 with test_tabs
 
