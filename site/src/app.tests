@@ -1,6 +1,8 @@
 import test_tabs { BrowserTab, css, open_tab, wait }
 import ./helpers/playing { change_seats, open_on_phone, open_on_tuesday }
-import ./helpers/reading { is_at, motto, plates, seated, tips_by_keyboard, today }
+import ./helpers/reading {
+  carried, is_at, is_hand_empty, motto, plates, seated, tips_by_keyboard, today,
+}
 import ./helpers/saves { five_emptied_tables, store_picnic }
 import ./panel/manners { small_print }
 import ./rules/picnics
@@ -45,7 +47,7 @@ test "a child can be dragged onto another, and goes home if dropped anywhere els
   expect seated(tab) == "Dev Bert Cora Ada Edie Fred"
   tab.drag("Bert, seat 2", css("h1"))
   expect seated(tab) == "Dev Bert Cora Ada Edie Fred"
-  expect tab.count(css(".carried, .seat [aria-pressed=true]")) == 0
+  expect is_hand_empty(tab)
 }
 
 test "Escape puts down a child who is held or being dragged" {
@@ -56,10 +58,10 @@ test "Escape puts down a child who is held or being dragged" {
   tab.hover("Ada, seat 1")
   tab.pointer_down()
   tab.hover("Dev, seat 4")
-  expect tab.count(css(".carried")) == 1
+  expect carried(tab) == 1
   tab.press("escape")
   tab.pointer_up()
-  expect seated(tab) == "Ada Bert Cora Dev Edie Fred" and tab.count(css(".carried")) == 0
+  expect seated(tab) == "Ada Bert Cora Dev Edie Fred" and carried(tab) == 0
 }
 
 test "the sound stays off once it's turned off" {

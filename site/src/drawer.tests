@@ -3,7 +3,7 @@ import ./helpers/playing {
   change_seats, choose, choose_picnic, follow_hints, open_at, open_on_tuesday, open_page, serve,
   win,
 }
-import ./helpers/reading { motto, seated }
+import ./helpers/reading { left_at_tables, motto, seated, today }
 import ./helpers/saves { five_emptied_tables }
 
 with test_tabs
@@ -14,7 +14,7 @@ test "each table keeps its own week, even after a reload" {
   choose(tab, "Attic")
   tab.reload()
   expect seated(tab) == "Alma Basil Clem Dot Ezra Flo" and motto(tab) == "Motto: "
-  expect tab.texts(css("[role=tab] small")) == ["5 left", "6 left", "6 left", "6 left", "6 left"]
+  expect left_at_tables(tab) == ["5 left", "6 left", "6 left", "6 left", "6 left"]
   choose(tab, "Nursery")
   expect seated(tab) == "Bert Fred Cora Dev Edie Ada" and motto(tab) == "Motto: Always"
   tab.click("Take back")
@@ -56,7 +56,7 @@ test "leaving a table before the pudding arrives unpicks nobody at either" {
   choose(tab, "Orchard")
   wait(20s)
   expect tab.count(css(".thread")) == 0
-  expect tab.texts(css("[role=tab] small")).all(text => text == "6 left")
+  expect left_at_tables(tab).all(text => text == "6 left")
 }
 
 test "a tab in the middle of lunch follows another that gets there first" {
@@ -162,7 +162,7 @@ test "five finished weeks that were saved earlier still open as finished" {
   tab = open_page()
   tab.store(:unsent, "pudding", five_emptied_tables())
   tab.reload()
-  expect tab.count(css("[role=tab] small", text: "emptied")) == 5
+  expect left_at_tables(tab).count(left => left == "emptied") == 5
   expect motto(tab) == "Motto: Thank you for having had us"
 }
 
@@ -176,15 +176,13 @@ test "a week at the Orchard opens on Wednesday, with Olive's and Ruth's puddings
   expect seated(tab) == "Olive Pip Quinn Mei Ruth Ned"
   serve(tab)
   tab.reload()
-  expect tab.texts(css(".goal b")) == ["Wednesday."] and motto(tab) == "Motto: Tidy children"
+  expect today(tab) == "Wednesday." and motto(tab) == "Motto: Tidy children"
   expect tab.texts(css(".calendar i")) == ["Olive", "Ruth"]
 }
 
 fn is_warned(tab: BrowserTab) -> Bool {
   tab.texts(role(:alert)).any(text => text.contains("be saved on this device"))
 }
-
-fn left_at_tables(tab: BrowserTab) -> List<Text> { tab.texts(css("[role=tab] small")) }
 
 // Tuesday's pudding at the Nursery couldn't be saved, and now there's room.
 fn open_after_full() -> BrowserTab {

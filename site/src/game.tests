@@ -1,6 +1,6 @@
 import test_tabs { becomes_true, css, wait }
 import ./helpers/playing { follow_hints, open_on_tuesday, open_page, serve }
-import ./helpers/reading { motto, narration, plates, seated }
+import ./helpers/reading { carried, left_at_tables, motto, narration, plates, seated }
 
 with test_tabs
 
@@ -77,11 +77,11 @@ test "a child who is being dragged when the bell rings goes home, and lunch goes
   tab.hover("Ada, seat 1")
   tab.pointer_down()
   tab.hover("Dev, seat 4")
-  expect tab.count(css(".carried")) == 1
+  expect carried(tab) == 1
   tab.press_in("Ring the bell", "enter")
-  expect tab.count(css(".carried")) == 0
+  expect carried(tab) == 0
   tab.pointer_up()
-  expect seated(tab) == "Ada Bert Cora Dev Edie Fred" and tab.count(css(".carried")) == 0
+  expect seated(tab) == "Ada Bert Cora Dev Edie Fred" and carried(tab) == 0
   expect becomes_true(2s, () => narration(tab) == monday[1])
 }
 
@@ -111,7 +111,7 @@ test "pressing the child and the seat that a hint marks, in either order, takes 
   }
 
   expect seated(tab) == "Bert Ada Cora Dev Edie Fred"
-  expect tab.count(css(".seat [aria-pressed=true], .hinted, .mark")) == 0
+  expect reading.held(tab) == 0 and tab.count(css(".hinted, .mark")) == 0
 }
 
 test "a whole week empties the table and finishes the motto, and Sunday's bell still rings" {
@@ -131,7 +131,7 @@ test "a whole week empties the table and finishes the motto, and Sunday's bell s
   expect tab.count(css("button.turn")) == 12
   tab.click("Next table")
   expect seated(tab) == "Gus Hetty Ivo June Kit Lola"
-  expect tab.texts(css("[role=tab] small"))[..2] == ["emptied", "6 left"]
+  expect left_at_tables(tab)[..2] == ["emptied", "6 left"]
 }
 
 test "pressing things at random never breaks the page" {
@@ -148,7 +148,7 @@ test "a child who is being dragged is unpicked in their own seat" {
   tab.hover("Bert, seat 1")
   tab.pointer_down()
   tab.hover("Dev, seat 4")
-  expect tab.count(css(".carried")) == 1
+  expect carried(tab) == 1
   for label in ["Ring the bell", "Skip ahead", "Skip ahead"] { tab.press_in(label, "enter") }
-  expect tab.count(css(".holes")) == 1 and tab.count(css(".carried")) == 0
+  expect tab.count(css(".holes")) == 1 and carried(tab) == 0
 }

@@ -2,7 +2,7 @@ import test_tabs { BrowserTab, css }
 import ./helpers/playing {
   change_seats, open_at, open_basket, open_on_tuesday, open_page, open_picnic, serve,
 }
-import ./helpers/reading { narration, plates, seated, today }
+import ./helpers/reading { held, left_at_tables, narration, plates, seated, today }
 import ./helpers/saves { five_emptied_tables, save_after, store_picnic }
 
 with test_tabs
@@ -16,8 +16,6 @@ fn open_muddled() -> BrowserTab {
   expect seated(tab) == "Dev Fred Cora Edie Ada Bert"
   tab
 }
-
-fn held(tab: BrowserTab) -> Int { tab.count(css(".seat [aria-pressed=true]")) }
 
 test "nobody needs to move on a fresh page" {
   tab = open_page()
@@ -80,7 +78,7 @@ test "Own seats is disabled from the bell until the next day, and takes back no 
   }
 
   for label in ["On to Tuesday", "Own seats"] { tab.click(label) }
-  expect today(tab) == "Tuesday." and tab.texts(css("[role=tab] small"))[1] == "5 left"
+  expect today(tab) == "Tuesday." and left_at_tables(tab)[1] == "5 left"
   expect seated(tab) == "Gus Hetty Ivo June Kit Lola" and tab.is_visible("Lola, seat 6, unpicked")
   expect plates(tab)[..6] == ["plum jam", "cress", "sardine", "strawberry jam", "egg", "cheese"]
   tab.click("Take back")

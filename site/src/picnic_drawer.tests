@@ -1,6 +1,6 @@
 import test_tabs { BrowserTab, css, role, wait }
 import ./helpers/playing { change_seats, follow_hints, open_page, open_picnic, win }
-import ./helpers/reading { is_at, seated, today }
+import ./helpers/reading { is_at, is_unpicked, seated, today }
 import ./helpers/saves { store_picnic }
 
 with test_tabs
@@ -94,9 +94,9 @@ test "whatever a tab does at a picnic, a lunch that it hasn't seen is kept" {
   store_picnic(tab, 8, 3, is_heard: false)
   expect today(tab) == "Tuesday."
   match deed {
-    :move => for nth in [1, 2] {
-      free = [1, 2, 3, 4, 5, 6].filter(seat => tab.count(css("[aria-label$='seat {seat}']")) == 1)
-      tab.press_in(css("[aria-label$='seat {free[nth]}']"), "enter")
+    :move => {
+      free = [1, 2, 3, 4, 5, 6].filter(number => not is_unpicked(tab, number))
+      change_seats(tab, free[1], free[2])
     }
     :win => for label in ["Ring the bell", "Skip ahead"] { tab.click(label) }
     :take_back => tab.click("Take back")

@@ -1,7 +1,7 @@
 import test_tabs { BrowserTab, css, wait }
 import ./helpers/playing { open_on_phone }
 import ./helpers/pointers { Pointer, Spot, middle_of }
-import ./helpers/reading { is_at, lunches_served, today }
+import ./helpers/reading { carried, is_at, left_at_tables, lunches_served, today }
 import ./helpers/saves { five_emptied_tables, store_friday, store_picnic }
 
 with test_tabs
@@ -32,7 +32,7 @@ test "a double tap on Go back or Cancel doesn't press the day that's under it" {
   double_tap(tab, answer, each(200ms, 600ms, 900ms))
   expect today(tab) == day and not tab.is_visible(css("dialog"))
   tab.reload()
-  expect today(tab) == day and tab.texts(css("[role=tab] small"))[0] == left
+  expect today(tab) == day and left_at_tables(tab)[0] == left
 }
 
 test "a double tap on a picnic doesn't press Take back, though a later tap does" {
@@ -107,7 +107,7 @@ test "a second press on that spot doesn't pick up a child or choose a table" {
   pointer.press(tab, spot)
   pointer.down(tab, spot)
   wait(1s)
-  expect everything(tab) == closed and tab.count(css(".carried")) == 0
+  expect everything(tab) == closed and carried(tab) == 0
   pointer.up(tab)
   expect everything(tab) == closed
   pointer.press(tab, spot)

@@ -4,7 +4,9 @@ import ../art/layout { Point }
 import ../art/stitches { Floss, Stitch }
 import ../helpers/arrows { Arrow, arrow_in }
 import ../helpers/playing { change_seats, follow_hints, open_at, open_on_tuesday, open_page, serve }
-import ../helpers/reading { draws, motto, narration, scene_on, seated }
+import ../helpers/reading {
+  child_selector, draws, is_unpicked, motto, narration, scene_on, seat_selector, seated,
+}
 import ../reader { read_pinafore }
 import ../rules/samplers { Sampler }
 import ../rules/seating { Place }
@@ -71,10 +73,9 @@ test "each seat draws its own child, and an empty one keeps their emblem" {
   expect tab.count(css(".holes")) == 1
   for chair in sampler.monday().chairs {
     child = chair.child
-    button = ".seat button[aria-label^='{child.name},']"
-    is_unpicked = tab.count(css("{button} .holes")) == 1
+    button = child_selector(child.name)
     seat = seated(tab).split(' ').list().find(child.name) else panic("that child has no seat")
-    sewn = if is_unpicked {
+    sewn = if is_unpicked(tab, seat + 1) {
       emblem_on(child, seat)
     } else {
       portrait(:sampler(sampler), child, seat)
@@ -99,10 +100,9 @@ fn stitches_in(tab: BrowserTab, selector: Str, floss: Floss) -> List<Stitch> {
 
 // A pinafore hangs from two white straps, and an unpicked child keeps nothing but the emblem.
 fn arrow_at(tab: BrowserTab, number: Int) -> Arrow? {
-  child = ".seat button[aria-label*='seat {number}']"
-  kept = "{child} svg > .stitches"
+  kept = "{seat_selector(number)} svg > .stitches"
   dark = stitches_in(tab, kept, :black) + stitches_in(tab, kept, :purple)
-  if tab.count(css("{child} .holes")) == 1 { return arrow_in(dark) }
+  if is_unpicked(tab, number) { return arrow_in(dark) }
   [left, right, .., hem] = stitches_in(tab, kept, :white).sorted_by(it => (it.y, it.x))
     else panic("that child has no pinafore")
   arrow_in(dark.filter(it => left.x - 1 <= it.x <= right.x + 1 and left.y < it.y <= hem.y))

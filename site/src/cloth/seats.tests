@@ -2,7 +2,7 @@ import test_tabs { BrowserTab, css, wait }
 import ../helpers/arrows { compass }
 import ../helpers/playing { change_seats, open_on_phone, open_on_tuesday, open_page, serve }
 import ../helpers/pointers { Pointer, Spot, middle_of }
-import ../helpers/reading { narration, seated, today }
+import ../helpers/reading { carried, held, in_seat, is_hand_empty, narration, seated, today }
 
 with test_tabs
 
@@ -32,8 +32,6 @@ fn interrupt(tab: BrowserTab, interruption: Interruption) {
   }
 }
 
-fn place(number: Int) -> Text { css(".seat button[aria-label*='seat {number}']") }
-
 test "whatever interrupts a drag, only the child who was lifted is carried, and only while they may move" {
   set_time_limit(120s)
   (interruption, is_lifted_first) = (each(Interruption.all), each(true, false))
@@ -44,13 +42,13 @@ test "whatever interrupts a drag, only the child who was lifted is carried, and 
   tab.store(:unsent, "pudding", `{"diaries":{"nursery":[[1,0,2,3,4,5],[1,0,2,4,3,5]]}}`)
   tab.hover("Dev, seat 5")
   tab.pointer_down()
-  if is_lifted_first { tab.hover(place(2)) }
+  if is_lifted_first { tab.hover(in_seat(2)) }
   interrupt(tab, interruption)
   var names = seated(tab).split(' ').list().map(name => "{name}")
-  tab.hover(place(3))
+  tab.hover(in_seat(3))
 
   expect tab.count(css(".carried .holes, .carried :disabled")) == 0
-  if tab.count(css(".carried")) == 1 {
+  if carried(tab) == 1 {
     expect names[4] == "Dev" or not is_lifted_first
     names.swap(4, 2)
   } else {
@@ -59,21 +57,21 @@ test "whatever interrupts a drag, only the child who was lifted is carried, and 
 
   tab.pointer_up()
   expect seated(tab) == names.join(" ")
-  expect tab.count(css(".carried, .seat [aria-pressed=true]")) == 0
+  expect is_hand_empty(tab)
 }
 
 test "a finger that rests on a child drags them, unless the touch is interrupted" {
   set_time_limit(120s)
   is_interrupted = each(false, true)
   tab = open_page()
-  tab.finger_down(place(1), 50.0, 50.0)
+  tab.finger_down(in_seat(1), 50.0, 50.0)
   wait(1s)
-  tab.finger_move(place(4), 50.0, 50.0)
-  expect tab.count(css(".carried")) == 1
+  tab.finger_move(in_seat(4), 50.0, 50.0)
+  expect carried(tab) == 1
   if is_interrupted { tab.cancel_touch() } else { tab.finger_up() }
   expect seated(tab)
     == if is_interrupted { "Ada Bert Cora Dev Edie Fred" } else { "Dev Bert Cora Ada Edie Fred" }
-  expect tab.count(css(".carried, .seat [aria-pressed=true]")) == 0
+  expect is_hand_empty(tab)
 }
 
 fn scrolled(tab: BrowserTab) -> F64 { -tab.bounding_box(css("html")).y }
@@ -128,18 +126,16 @@ test "a finger drags whoever can be moved, in any direction, and scrolls from an
     }
 
     for (right, down) in ways {
-      (from, before) = (middle_of(tab, place(number)), scrolled(tab))
+      (from, before) = (middle_of(tab, in_seat(number)), scrolled(tab))
       Pointer.finger.down(tab, from)
       Pointer.finger.move(tab, Spot { x: from.x + F64(30 * right), y: from.y + F64(30 * down) })
-      expect tab.count(css(".carried")) == if can_move { 1 } else { 0 }
+      expect carried(tab) == if can_move { 1 } else { 0 }
       expect (scrolled(tab) == before) == can_move
       Pointer.finger.up(tab)
       wait(500ms)
     }
   }
 }
-
-fn held(tab: BrowserTab) -> Int { tab.count(css(".carried, .seat [aria-pressed=true]")) }
 
 // Presses a spot, and slips to the right before letting go.
 fn press(tab: BrowserTab, pointer: Pointer, spot: Spot, lasting: Duration = 0s, slip: F64 = 0.0) {
@@ -152,17 +148,17 @@ fn press(tab: BrowserTab, pointer: Pointer, spot: Spot, lasting: Duration = 0s, 
 test "pressing two children slowly swaps them" {
   (first, second) = each((0s, 350ms), (1500ms, 1500ms))
   tab = open_on_phone(390, 800)
-  press(tab, :finger, middle_of(tab, place(1)), lasting: first)
-  press(tab, :finger, middle_of(tab, place(2)), lasting: second)
-  expect seated(tab) == "Bert Ada Cora Dev Edie Fred" and held(tab) == 0
+  press(tab, :finger, middle_of(tab, in_seat(1)), lasting: first)
+  press(tab, :finger, middle_of(tab, in_seat(2)), lasting: second)
+  expect seated(tab) == "Bert Ada Cora Dev Edie Fred" and is_hand_empty(tab)
 }
 
 test "clicking two children swaps them, though the mouse slips" {
   (first, second) = each((6.0, 0.0), (0.0, 6.0), (6.0, 6.0))
   tab = open_page()
-  press(tab, :mouse, middle_of(tab, place(1)), slip: first)
-  press(tab, :mouse, middle_of(tab, place(2)), slip: second)
-  expect seated(tab) == "Bert Ada Cora Dev Edie Fred" and held(tab) == 0
+  press(tab, :mouse, middle_of(tab, in_seat(1)), slip: first)
+  press(tab, :mouse, middle_of(tab, in_seat(2)), slip: second)
+  expect seated(tab) == "Bert Ada Cora Dev Edie Fred" and is_hand_empty(tab)
 }
 
 test "a slow press puts down the child who is held, and so does dragging another" {
@@ -170,11 +166,11 @@ test "a slow press puts down the child who is held, and so does dragging another
   tab.tap("Cora, seat 3")
   wait(1s)
   press(tab, :finger, middle_of(tab, "Cora, seat 3"), lasting: 500ms)
-  expect seated(tab) == "Ada Bert Cora Dev Edie Fred" and held(tab) == 0
+  expect seated(tab) == "Ada Bert Cora Dev Edie Fred" and is_hand_empty(tab)
   tab.tap("Cora, seat 3")
-  expect held(tab) == 1
+  expect held(tab) == 1 and carried(tab) == 0
   swipe(tab, middle_of(tab, "Edie, seat 5"), middle_of(tab, "Fred, seat 6"))
-  expect seated(tab) == "Ada Bert Cora Dev Fred Edie" and held(tab) == 0
+  expect seated(tab) == "Ada Bert Cora Dev Fred Edie" and is_hand_empty(tab)
 }
 
 // It's Tuesday at the nursery, and Bert has had pudding.
@@ -192,13 +188,13 @@ test "a press that strays up to 10 pixels does what a key does, however long it 
 
   // These put a child down, try an empty place, and swap two pairs.
   for step, number in [2, 2, 3, 1, 4, 5, 6, 2] {
-    box = tab.bounding_box(place(number))
+    box = tab.bounding_box(in_seat(number))
 
     // Every other press slips off the edge of the child.
     inset = if step % 2 == 0 { 4.0 } else { box.width / 2.0 }
     spot = Spot { x: (box.x + box.width - inset).round(), y: (box.y + box.height / 2.0).round() }
     press(tab, pointer, spot, lasting: lasting, slip: slip)
-    by_key.press_in(place(number), "enter")
+    by_key.press_in(in_seat(number), "enter")
     expect tab.screen() == by_key.screen()
     wait(1s)
   }
@@ -209,35 +205,35 @@ test "a press that strays up to 10 pixels does what a key does, however long it 
 test "a press that strays further is a drag, even if it comes back" {
   (pointer, comes_back) = (each(Pointer.all), each(false, true))
   tab = open_page()
-  tab.press_in(place(1), "enter")
-  from = middle_of(tab, place(2))
+  tab.press_in(in_seat(1), "enter")
+  from = middle_of(tab, in_seat(2))
   pointer.down(tab, from)
   pointer.move(tab, Spot { ..from, y: from.y + if comes_back { 30.0 } else { 11.0 } })
   if comes_back { pointer.move(tab, from) }
   pointer.up(tab)
-  expect seated(tab) == "Ada Bert Cora Dev Edie Fred" and held(tab) == 0
+  expect seated(tab) == "Ada Bert Cora Dev Edie Fred" and is_hand_empty(tab)
 }
 
 test "a second finger doesn't disturb a drag" {
   tab = open_page()
-  tab.finger_down(place(1), 50.0, 50.0)
-  tab.finger_move(place(3), 50.0, 50.0)
-  tab.finger_down(place(5), 50.0, 50.0, finger: 2)
+  tab.finger_down(in_seat(1), 50.0, 50.0)
+  tab.finger_move(in_seat(3), 50.0, 50.0)
+  tab.finger_down(in_seat(5), 50.0, 50.0, finger: 2)
   tab.finger_up(finger: 2)
-  tab.finger_move(place(4), 50.0, 50.0)
+  tab.finger_move(in_seat(4), 50.0, 50.0)
   tab.finger_up()
-  expect seated(tab) == "Dev Bert Cora Ada Edie Fred" and held(tab) == 0
+  expect seated(tab) == "Dev Bert Cora Ada Edie Fred" and is_hand_empty(tab)
 }
 
 test "a press picks nobody up if it's the right button, or the bell rings before it's let go" {
   tab = open_page()
-  tab.right_click(place(1))
-  expect held(tab) == 0
-  tab.hover(place(1))
+  tab.right_click(in_seat(1))
+  expect is_hand_empty(tab)
+  tab.hover(in_seat(1))
   tab.pointer_down()
   interrupt(tab, :bell)
   tab.pointer_up()
-  expect held(tab) == 0
+  expect is_hand_empty(tab)
 }
 
 type Prelude = nothing | holding_the_child | holding_the_seat | holding_another | hint | lunch
@@ -249,38 +245,38 @@ test "whatever came before a hint, each way of changing places takes its advice"
   tab = open_for_hints()
   match each(Prelude.all) {
     :nothing => {}
-    :holding_the_child => tab.press_in(place(5), "enter")
-    :holding_the_seat => tab.press_in(place(4), "enter")
-    :holding_another => tab.press_in(place(2), "enter")
+    :holding_the_child => tab.press_in(in_seat(5), "enter")
+    :holding_the_seat => tab.press_in(in_seat(4), "enter")
+    :holding_another => tab.press_in(in_seat(2), "enter")
     :hint => tab.click("Hint")
     :lunch => for label in ["Ring the bell", "Skip ahead", "Turn 3"] { tab.click(label) }
   }
 
   tab.click("Hint")
   expect narration(tab) == "Perhaps Edie would be more comfortable in seat 4."
-  expect tab.count(css(".seat [aria-pressed=true]")) == 0
+  expect held(tab) == 0
   match each(Way.all) {
     :child_first => change_seats(tab, 5, 4)
     :seat_first => change_seats(tab, 4, 5)
-    :drag_child => tab.drag(place(5), place(4))
-    :drag_seat => tab.drag(place(4), place(5))
+    :drag_child => tab.drag(in_seat(5), in_seat(4))
+    :drag_seat => tab.drag(in_seat(4), in_seat(5))
   }
 
   expect seated(tab) == "Bert Ada Cora Edie Dev Fred"
-  expect tab.count(css(".seat [aria-pressed=true], .hinted, .mark")) == 0
+  expect held(tab) == 0 and tab.count(css(".hinted, .mark")) == 0
 }
 
 fn is_marked(tab: BrowserTab) -> Bool {
   tab.count(css(".hinted")) == 2
     and tab.count(css(".hinted .mark")) == 2
-    and tab.has_text(place(5), "move Edie")
-    and tab.has_text(place(4), "to seat 4")
+    and tab.has_text(in_seat(5), "move Edie")
+    and tab.has_text(in_seat(4), "to seat 4")
 }
 
 test "a hint's marks stay while children are picked up and put down, or a turn is looked at" {
   tab = open_for_hints()
   for label in ["Ring the bell", "Skip ahead", "Hint"] { tab.click(label) }
-  for control in [place(5), place(5), place(2), place(1), "Turn 3"] {
+  for control in [in_seat(5), in_seat(5), in_seat(2), in_seat(1), "Turn 3"] {
     tab.press_in(control, "enter")
     expect is_marked(tab)
   }
@@ -310,10 +306,10 @@ const cora_is_held = "Who should Cora change places with?"
 test "a child who is dropped on a seat's sandwich takes that seat, and on the pudding goes home" {
   (dish, after) = each((4, "Dev Bert Cora Ada Edie Fred"), (7, "Ada Bert Cora Dev Edie Fred"))
   tab = open_page()
-  Pointer.mouse.down(tab, middle_of(tab, place(1)))
+  Pointer.mouse.down(tab, middle_of(tab, in_seat(1)))
   Pointer.mouse.move(tab, middle_of(tab, css(".dish[data-place='{dish}']")))
   Pointer.mouse.up(tab)
-  expect seated(tab) == after and held(tab) == 0
+  expect seated(tab) == after and is_hand_empty(tab)
 }
 
 // Bert has been unpicked, and nobody has pressed On to Tuesday.
@@ -328,8 +324,11 @@ fn open_after_monday() -> BrowserTab {
 test "pressing any seat after a pudding goes on to the next day" {
   (number, said, holding) = each((3, cora_is_held, 1), (1, bert_stays, 0))
   tab = open_after_monday()
-  tab.click(place(number))
-  expect today(tab) == "Tuesday." and narration(tab) == said and held(tab) == holding
+  tab.click(in_seat(number))
+  expect today(tab) == "Tuesday."
+    and narration(tab) == said
+    and held(tab) == holding
+    and carried(tab) == 0
 }
 
 test "dragging a child after a pudding goes on to the next day, and moves them" {
@@ -342,17 +341,17 @@ test "a press on an empty place puts down whoever is held, unless it strays over
   (slip, said, holding) = each((20.0, cora_is_held, 1), (6.0, bert_stays, 0))
   tab = open_on_tuesday()
   tab.click("Cora, seat 3")
-  press(tab, :mouse, middle_of(tab, place(1)), slip: slip)
-  expect narration(tab) == said and held(tab) == holding
+  press(tab, :mouse, middle_of(tab, in_seat(1)), slip: slip)
+  expect narration(tab) == said and held(tab) == holding and carried(tab) == 0
   expect seated(tab) == "Bert Ada Cora Dev Edie Fred"
 }
 
 test "a finger that swipes from an empty place doesn't scroll the page under a drag" {
   tab = open_on_phone(390, 800)
   tab.store(:unsent, "pudding", `{"diaries":{"nursery":[[1,0,2,3,4,5],[1,0,2,3,4,5]]}}`)
-  Pointer.mouse.down(tab, middle_of(tab, place(3)))
-  Pointer.mouse.move(tab, middle_of(tab, place(4)))
-  from = middle_of(tab, place(1))
+  Pointer.mouse.down(tab, middle_of(tab, in_seat(3)))
+  Pointer.mouse.move(tab, middle_of(tab, in_seat(4)))
+  from = middle_of(tab, in_seat(1))
   swipe(tab, from, Spot { ..from, y: from.y - 60.0 })
   expect scrolled(tab) == 0.0
   Pointer.mouse.up(tab)

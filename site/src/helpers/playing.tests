@@ -2,7 +2,7 @@
 import test_tabs { BrowserTab, css }
 import ../rules/picnics { Picnic }
 import ../rules/samplers { Sampler }
-import ./reading { narration }
+import ./reading { child_selector, in_seat, narration }
 
 // The page is muted, since the simulated browser has no sound.
 pub fn open_page(address: Str = "/", browser: Str = "tab") -> BrowserTab {
@@ -49,9 +49,7 @@ pub fn choose_picnic(tab: BrowserTab, picnic: Picnic) {
 
 // The seats have the page's numbers. Keys work in the simulated browser, which is the quicker one.
 pub fn change_seats(tab: BrowserTab, a: Int, b: Int) {
-  for number in [a, b] {
-    tab.press_in(css(".seat button[aria-label*='seat {number}']"), "enter")
-  }
+  for number in [a, b] { tab.press_in(in_seat(number), "enter") }
 }
 
 // Rings the bell and skips to the end, at a lunch where someone gets the pudding.
@@ -64,8 +62,8 @@ pub fn follow_hints(tab: BrowserTab) {
     tab.click("Hint")
     said = narration(tab)
     ["Perhaps", name, .., number] = said.split(' ').list() else return
-    tab.press_in(css(".seat button[aria-label^='{name},']"), "enter")
-    tab.press_in(css(".seat button[aria-label*='seat {number[..1]}']"), "enter")
+    tab.press_in(css(child_selector(name)), "enter")
+    tab.press_in(in_seat(number[..1].to_int() else panic("that isn't a seat")), "enter")
   }
 }
 

@@ -4,11 +4,30 @@ import ../art/stitches { Floss, Stitch, rising_strokes }
 import ../reader { Scene, Sitter }
 import ../rules/picnics { Picnic }
 
+// The seats have the page's numbers, from 1.
+pub fn seat_selector(number: Int) -> Text { ".seat button[aria-label*='seat {number}']" }
+pub fn child_selector(name: Str) -> Text { ".seat button[aria-label^='{name},']" }
+
+// The button of whoever sits there, as a step's target.
+pub fn in_seat(number: Int) -> Text { css(seat_selector(number)) }
+
+pub fn is_unpicked(tab: BrowserTab, number: Int) -> Bool {
+  tab.count(css("{seat_selector(number)} .holes")) == 1
+}
+
+// How many children have been picked up, by a press, a key or a drag.
+pub fn held(tab: BrowserTab) -> Int { tab.count(css(".seat [aria-pressed=true]")) }
+
+// How many are following a finger or the mouse.
+pub fn carried(tab: BrowserTab) -> Int { tab.count(css(".carried")) }
+
+pub fn is_hand_empty(tab: BrowserTab) -> Bool { held(tab) == 0 and carried(tab) == 0 }
+
 // The children on the cloth, clockwise from the first seat.
 pub fn seated(tab: BrowserTab) -> Text {
   var names = List<Text>()
   for number in 1..=6 {
-    label = tab.attribute(css(".seat button[aria-label*='seat {number}']"), "aria-label") else ""
+    label = tab.attribute(in_seat(number), "aria-label") else ""
     names.push(label.cut(',').0)
   }
 
@@ -25,13 +44,13 @@ pub fn scene_on(tab: BrowserTab) -> Scene {
   laid = plates(tab)
   var sitters = List<Sitter>()
   for seat, name in seated(tab).split(' ').list() {
-    child = ".seat button[aria-label*='seat {seat + 1}']"
+    child = seat_selector(seat + 1)
     age = tab.texts(css("{child} .age"))[0].replace("aged ", "")
     sitters.push(Sitter {
       name,
       age: age.to_int() else panic("that isn't an age"),
       words: tab.texts(css("{child} .habit"))[0],
-      is_unpicked: tab.count(css("{child} .holes")) == 1,
+      is_unpicked: is_unpicked(tab, seat + 1),
       brought: laid[seat],
     })
   }
@@ -53,6 +72,9 @@ pub fn motto(tab: BrowserTab) -> Text? { tab.attribute(css(".motto"), "aria-labe
 pub fn narration(tab: BrowserTab) -> Text { tab.texts(css(".narration")).join("") }
 
 pub fn today(tab: BrowserTab) -> Text { tab.texts(css(".goal b")).join("") }
+
+// What each of the five tables' tabs says, such as "5 left".
+pub fn left_at_tables(tab: BrowserTab) -> List<Text> { tab.texts(css("[role=tab] small")) }
 
 pub fn lunches_served(tab: BrowserTab) -> Int { tab.count(css(".calendar button")) }
 

@@ -1,7 +1,7 @@
 import json
 import test_tabs { BrowserTab, becomes_true, css, wait }
 import ../helpers/playing { change_seats, follow_hints, open_on_tuesday, open_page, serve }
-import ../helpers/reading { motto, narration, plates, seated, tips_by_keyboard }
+import ../helpers/reading { lunches_served, motto, narration, plates, seated, tips_by_keyboard }
 import ../rules/diary { Diary }
 import ../rules/seating { Seat }
 
@@ -54,12 +54,12 @@ test "a pudding that's won behind the question isn't taken back without asking" 
   tab.click("Ring the bell")
   tab.click("Take back Monday")
   expect tab.has_text(css("dialog"), "the 1 lunch after it")
-  expect becomes_true(30s, () => tab.count(css(".calendar button")) == 3)
+  expect becomes_true(30s, () => lunches_served(tab) == 3)
   tab.click("Go back")
-  expect tab.count(css(".calendar button")) == 3
+  expect lunches_served(tab) == 3
   expect tab.has_text(css("dialog"), "the 2 lunches after it")
   tab.click("Cancel")
-  expect tab.count(css(".calendar button")) == 3
+  expect lunches_served(tab) == 3
 }
 
 type LunchCount = Int where 0 <= it <= 6
@@ -86,7 +86,7 @@ fn go_back(day: Seat, counts: [LunchCount; 3]) {
     agreed = question.words().list().filter_map(word => word.to_int())[0]
     tab.press_in("Go back", "enter")
     is_covered = served <= day + 1 + agreed
-    expect tab.count(css(".calendar button")) == if is_covered { min(day, served) } else { served }
+    expect lunches_served(tab) == if is_covered { min(day, served) } else { served }
     expect tab.is_visible(css("dialog")) == not is_covered
   }
 }

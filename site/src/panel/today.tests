@@ -13,12 +13,12 @@ test "a double click on Take back takes back one lunch, and a later press takes 
   tab.click("On to Wednesday")
   wait(1s)
   tab.double_click("Take back")
-  expect tab.texts(css(".goal b")) == ["Tuesday."] and not tab.is_visible(css("dialog"))
+  expect today(tab) == "Tuesday." and not tab.is_visible(css("dialog"))
   expect seated(tab) == "Bert Ada Cora Edie Dev Fred" and motto(tab) == "Motto: Always"
   expect tab.count(css(".holes")) == 1 and tab.is_visible("Bert, seat 1, unpicked")
   wait(2s)
   tab.click("Take back")
-  expect tab.texts(css(".goal b")) == ["Monday."]
+  expect today(tab) == "Monday."
 }
 
 fn open_on_friday() -> BrowserTab {
