@@ -3,7 +3,7 @@ import ./helpers/playing { change_seats, open_on_phone, open_on_tuesday }
 import ./helpers/reading {
   carried, is_at, is_hand_empty, motto, plates, seated, tips_by_keyboard, today,
 }
-import ./helpers/saves { five_emptied_tables, store_picnic }
+import ./helpers/saves { store_emptied_tables, store_nursery, store_picnic }
 import ./panel/manners { small_print }
 import ./rules/picnics
 import ./rules/seating { Habit }
@@ -165,7 +165,7 @@ test "the four buttons fit one row on a phone, and stay put as the first one's l
   set_time_limit(120s)
   (width, height) = each((320, 640), (390, 800), (568, 320), (844, 300))
   tab = open_on_phone(width, height)
-  tab.store(:unsent, "pudding", `{"diaries":{"nursery":[[1,0,2,3,4,5],[1,0,2,4,3,5]]}}`)
+  store_nursery(tab, 1, is_seated_to_win: true)
   boxes = tab.bounding_boxes(css(".buttons button"))
   expect boxes.size == 4 and boxes.all(box => box.y == boxes[0].y and box.width >= 44.0)
   for label in ["Ring the bell", "Skip ahead", "Skip ahead", "On to Wednesday"] {
@@ -217,7 +217,7 @@ test "a phone chooses the last picnic from the basket and wins its Monday, eithe
 test "the tables and Picnics stay in one row on a phone, even when all are emptied" {
   set_time_limit(120s)
   tab = open_on_phone(390, 800)
-  tab.store(:unsent, "pudding", five_emptied_tables())
+  store_emptied_tables(tab)
   for picnic in picnics.all() { store_picnic(tab, picnic, 6, is_heard: false) }
 
   tab.visit("/?picnic=200")

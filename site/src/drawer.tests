@@ -4,7 +4,7 @@ import ./helpers/playing {
   win,
 }
 import ./helpers/reading { left_at_tables, motto, seated, today }
-import ./helpers/saves { five_emptied_tables }
+import ./helpers/saves { store_emptied_tables, store_nursery }
 
 with test_tabs
 
@@ -116,12 +116,9 @@ test "weeks that an earlier version saved are carried over, even those that aren
   expect motto(tab) == "Motto: "
 }
 
-// Bert and Dev have had pudding.
-const saved_on_wednesday = `{"diaries":{"nursery":[[1,0,2,3,4,5],[1,0,2,4,3,5],[1,0,2,4,3,5]]}}`
-
 test "a move in a tab that missed two puddings doesn't erase them, and the tab catches up" {
   tab = open_page()
-  tab.store(:unsent, "pudding", saved_on_wednesday, is_heard: false)
+  store_nursery(tab, 2, is_heard: false)
   change_seats(tab, 3, 4)
   expect motto(tab) == "Motto: Always ask"
   tab.reload()
@@ -145,7 +142,7 @@ test "whatever a tab does, a lunch that it hasn't seen is kept" {
   // This tab is about to win Tuesday's pudding with other seats than the saved ones.
   change_seats(tab, 4, 5)
   change_seats(tab, 2, 3)
-  tab.store(:unsent, "pudding", saved_on_wednesday, is_heard: false)
+  store_nursery(tab, 2, is_heard: false)
   match deed {
     :move => change_seats(tab, 2, 6)
     :win => for label in ["Ring the bell", "Skip ahead"] { tab.click(label) }
@@ -160,7 +157,7 @@ test "whatever a tab does, a lunch that it hasn't seen is kept" {
 
 test "five finished weeks that were saved earlier still open as finished" {
   tab = open_page()
-  tab.store(:unsent, "pudding", five_emptied_tables())
+  store_emptied_tables(tab)
   tab.reload()
   expect left_at_tables(tab).count(left => left == "emptied") == 5
   expect motto(tab) == "Motto: Thank you for having had us"

@@ -3,7 +3,7 @@ import ./helpers/playing {
   change_seats, open_at, open_basket, open_on_tuesday, open_page, open_picnic, serve,
 }
 import ./helpers/reading { held, left_at_tables, narration, plates, seated, today }
-import ./helpers/saves { five_emptied_tables, save_after, store_picnic }
+import ./helpers/saves { save_after, store_emptied_tables, store_picnic }
 
 with test_tabs
 
@@ -87,7 +87,7 @@ test "Own seats is disabled from the bell until the next day, and takes back no 
 
 test "Own seats is disabled at an emptied table, even after its quiet lunch" {
   tab = open_page()
-  tab.store(:unsent, "pudding", five_emptied_tables())
+  store_emptied_tables(tab)
   expect today(tab) == "Sunday." and tab.is_disabled("Own seats")
   for label in ["The stitched bell", "Skip ahead"] { tab.click(label) }
   expect tab.is_disabled("Own seats") and tab.is_disabled("Hint")

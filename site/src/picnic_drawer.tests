@@ -1,7 +1,7 @@
 import test_tabs { BrowserTab, css, role, wait }
 import ./helpers/playing { change_seats, follow_hints, open_page, open_picnic, win }
 import ./helpers/reading { is_at, is_unpicked, seated, today }
-import ./helpers/saves { store_picnic }
+import ./helpers/saves { store_picnic, store_table }
 
 with test_tabs
 
@@ -80,7 +80,7 @@ test "a save at another picnic or table doesn't end the lunch on show" {
   tab = open_picnic(4)
   tab.click("Ring the bell")
   store_picnic(tab, 5, 2)
-  tab.store(:unsent, "pudding", `{"diaries":{"nursery":[[5,4,3,2,1,0]]}}`)
+  store_table(tab, :nursery, [[5, 4, 3, 2, 1, 0]])
   wait(1s)
   expect tab.is_visible("Skip ahead") and is_at(tab, 4)
 }

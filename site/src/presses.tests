@@ -2,7 +2,7 @@ import test_tabs { BrowserTab, css, wait }
 import ./helpers/playing { open_on_phone }
 import ./helpers/pointers { Pointer, Spot, middle_of }
 import ./helpers/reading { carried, is_at, left_at_tables, lunches_served, today }
-import ./helpers/saves { five_emptied_tables, store_friday, store_picnic }
+import ./helpers/saves { store_emptied_tables, store_friday, store_nursery, store_picnic }
 
 with test_tabs
 
@@ -146,7 +146,7 @@ test "a press doesn't take back a lunch that's served under it while it's down" 
   scroll(tab, monday, 700.0)
   spot = middle_of(tab, monday)
   pointer.down(tab, spot)
-  tab.store(:unsent, "pudding", `{"diaries":{"nursery":[[1,0,2,3,4,5],[1,0,2,3,4,5]]}}`)
+  store_nursery(tab, 1)
   pointer.up(tab)
   expect lunches_served(tab) == 1
   wait(1s)
@@ -159,7 +159,7 @@ test "a double press on Go back doesn't also answer the question when it's asked
   tab = open_on_phone(390, 800)
   store_friday(tab)
   spot = open_dialog(tab, "Take back Wednesday", "Go back")
-  tab.store(:unsent, "pudding", five_emptied_tables())
+  store_emptied_tables(tab)
   for pause in [900ms, 1s] {
     pointer.press(tab, spot)
     wait(pause)

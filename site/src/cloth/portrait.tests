@@ -1,4 +1,3 @@
-import json
 import test_tabs { BrowserTab, becomes_true, css, wait }
 import ../art/layout { Point }
 import ../art/stitches { Floss, Stitch }
@@ -7,6 +6,7 @@ import ../helpers/playing { change_seats, follow_hints, open_at, open_on_tuesday
 import ../helpers/reading {
   child_selector, draws, is_unpicked, motto, narration, scene_on, seat_selector, seated,
 }
+import ../helpers/saves { store_table }
 import ../reader { read_pinafore }
 import ../rules/samplers { Sampler }
 import ../rules/seating { Place }
@@ -155,8 +155,7 @@ test "every child's arrow points to the place that they swap with, from every se
   sampler = each(Sampler.all)
   tab = open_at(sampler)
   for shift in 0..6 {
-    order = json.encode(List.filled_by(6, seat => (seat + shift) % 6))
-    tab.store(:unsent, "pudding", `{"diaries":{"` + sampler.name + `":[` + order + `]}}`)
+    store_table(tab, sampler, [List.filled_by(6, seat => (seat + shift) % 6)])
     expect seated(tab).starts_with(sampler.monday().chairs[shift].child.name)
     expect check_arrows(tab) >= 2
   }

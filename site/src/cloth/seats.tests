@@ -3,6 +3,7 @@ import ../helpers/arrows { compass }
 import ../helpers/playing { change_seats, open_on_phone, open_on_tuesday, open_page, serve }
 import ../helpers/pointers { Pointer, Spot, middle_of }
 import ../helpers/reading { carried, held, in_seat, is_hand_empty, narration, seated, today }
+import ../helpers/saves { store_nursery, store_table }
 
 with test_tabs
 
@@ -28,7 +29,7 @@ fn interrupt(tab: BrowserTab, interruption: Interruption) {
     :hint => tab.press_in("Hint", "enter")
     :own_seats => tab.press_in("Own seats", "enter")
     :other_table => tab.press_in(css("[role=tab][aria-selected=true]"), "right")
-    :other_tab => tab.store(:unsent, "pudding", `{"diaries":{"nursery":[[5,4,3,2,1,0]]}}`)
+    :other_tab => store_table(tab, :nursery, [[5, 4, 3, 2, 1, 0]])
   }
 }
 
@@ -39,7 +40,7 @@ test "whatever interrupts a drag, only the child who was lifted is carried, and 
   tab.set_frame_rate(2)
 
   // It's Tuesday, and Dev would get the pudding, in seat 5.
-  tab.store(:unsent, "pudding", `{"diaries":{"nursery":[[1,0,2,3,4,5],[1,0,2,4,3,5]]}}`)
+  store_nursery(tab, 1, is_seated_to_win: true)
   tab.hover("Dev, seat 5")
   tab.pointer_down()
   if is_lifted_first { tab.hover(in_seat(2)) }
@@ -107,7 +108,7 @@ test "a finger drags whoever can be moved, in any direction, and scrolls from an
   tab = open_on_phone(390, 800)
 
   // It's Tuesday, Bert is unpicked from seat 1, and Dev would get the pudding.
-  tab.store(:unsent, "pudding", `{"diaries":{"nursery":[[1,0,2,3,4,5],[1,0,2,4,3,5]]}}`)
+  store_nursery(tab, 1, is_seated_to_win: true)
   if time == :after_failure { change_seats(tab, 4, 5) }
   if time != :before_lunch { tab.press_in("Ring the bell", "enter") }
   while time != :during_lunch and tab.is_visible("Skip ahead") {
@@ -177,7 +178,7 @@ test "a slow press puts down the child who is held, and so does dragging another
 fn open_for_hints(browser: Str = "tab") -> BrowserTab {
   tab = open_page(browser: browser)
   tab.set_frame_rate(2)
-  tab.store(:unsent, "pudding", `{"diaries":{"nursery":[[1,0,2,3,4,5],[1,0,2,3,4,5]]}}`)
+  store_nursery(tab, 1)
   tab
 }
 
@@ -348,7 +349,7 @@ test "a press on an empty place puts down whoever is held, unless it strays over
 
 test "a finger that swipes from an empty place doesn't scroll the page under a drag" {
   tab = open_on_phone(390, 800)
-  tab.store(:unsent, "pudding", `{"diaries":{"nursery":[[1,0,2,3,4,5],[1,0,2,3,4,5]]}}`)
+  store_nursery(tab, 1)
   Pointer.mouse.down(tab, middle_of(tab, in_seat(3)))
   Pointer.mouse.move(tab, middle_of(tab, in_seat(4)))
   from = middle_of(tab, in_seat(1))

@@ -1,8 +1,7 @@
-import json
-import test_tabs { BrowserTab, becomes_true, css, wait }
+import test_tabs { becomes_true, css, wait }
 import ../helpers/playing { change_seats, follow_hints, open_on_tuesday, open_page, serve }
 import ../helpers/reading { lunches_served, motto, narration, plates, seated, tips_by_keyboard }
-import ../rules/diary { Diary }
+import ../helpers/saves { store_nursery }
 import ../rules/seating { Seat }
 
 with test_tabs
@@ -64,24 +63,15 @@ test "a pudding that's won behind the question isn't taken back without asking" 
 
 type LunchCount = Int where 0 <= it <= 6
 
-// Another tab saves the nursery with that many lunches served.
-fn play_elsewhere(tab: BrowserTab, lunches: LunchCount) {
-  whole_week: Diary = [
-    [1, 0, 2, 3, 4, 5], [1, 0, 2, 4, 3, 5], [1, 0, 2, 5, 3, 4], [1, 0, 2, 4, 3, 5],
-    [1, 5, 2, 4, 3, 0], [1, 5, 2, 4, 3, 0], [1, 5, 2, 4, 3, 0],
-  ]
-  so_far: Diary = whole_week[..lunches + 1]
-  tab.store(:unsent, "pudding", `{"diaries":{"nursery":` + json.encode(so_far) + `}}`)
-}
-
-// `counts` has the lunches served when the day is pressed, and then at each answer.
+// `counts` has the lunches served when the day is pressed, and then at each answer, as
+// another tab saves them.
 fn go_back(day: Seat, counts: [LunchCount; 3]) {
   tab = open_page()
-  play_elsewhere(tab, max(day + 1, counts[0]))
+  store_nursery(tab, max(day + 1, counts[0]), is_seated_to_win: true)
   tab.press_in("Take back {day_names[day]}", "enter")
   expect tab.is_visible(css("dialog")) == (counts[0] > day + 1)
   for served in counts[1..] {
-    play_elsewhere(tab, served)
+    store_nursery(tab, served, is_seated_to_win: true)
     question = tab.texts(css("dialog")).first() else return
     agreed = question.words().list().filter_map(word => word.to_int())[0]
     tab.press_in("Go back", "enter")

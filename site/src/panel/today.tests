@@ -1,7 +1,7 @@
 import test_tabs { BrowserTab, css, wait }
 import ../helpers/playing { change_seats, choose_picnic, open_on_tuesday, open_page, serve, win }
 import ../helpers/reading { is_at, lunches_served, motto, seated, today }
-import ../helpers/saves { five_emptied_tables, store_friday, store_picnic }
+import ../helpers/saves { store_emptied_tables, store_friday, store_picnic }
 import ../rules/picnics
 
 with test_tabs
@@ -134,7 +134,7 @@ test "the first picnic is emptied by following the hints, and Next table opens t
 
 fn open_emptied(address: Str, emptied: [picnics.Picnic]) -> BrowserTab {
   tab = open_page()
-  tab.store(:unsent, "pudding", five_emptied_tables())
+  store_emptied_tables(tab)
   for picnic in emptied { store_picnic(tab, picnic, 6, is_heard: false) }
 
   tab.visit(address)
