@@ -11,13 +11,6 @@ fn scroll(tab: BrowserTab, target: Str, y: F64) {
   tab.scroll_by(css("main"), 0.0, middle_of(tab, target).y - y)
 }
 
-fn double_tap(tab: BrowserTab, target: Str, pause: Duration) {
-  spot = middle_of(tab, target)
-  Pointer.finger.press(tab, spot)
-  wait(pause)
-  Pointer.finger.press(tab, spot)
-}
-
 test "a double tap on Go back or Cancel doesn't press the day that's under it" {
   set_time_limit(120s)
   (under, pressed, answer, day, left) = each(
@@ -29,7 +22,7 @@ test "a double tap on Go back or Cancel doesn't press the day that's under it" {
   scroll(tab, "Take back {under}", 223.0)
   tab.tap("Take back {pressed}")
   wait(2s)
-  double_tap(tab, answer, each(200ms, 600ms, 900ms))
+  Pointer.finger.double_press(tab, middle_of(tab, answer), each(200ms, 600ms, 900ms))
   expect today(tab) == day and not tab.is_visible(css("dialog"))
   tab.reload()
   expect today(tab) == day and left_at_tables(tab)[0] == left
@@ -41,7 +34,8 @@ test "a double tap on a picnic doesn't press Take back, though a later tap does"
   store_picnic(tab, 45, 3)
   tab.tap(css("button.picnics"))
   wait(2s)
-  double_tap(tab, "Picnic 45, 3 left", each(200ms, 600ms, 900ms))
+  spot = middle_of(tab, "Picnic 45, 3 left")
+  Pointer.finger.double_press(tab, spot, each(200ms, 600ms, 900ms))
   expect is_at(tab, 45) and today(tab) == "Thursday."
   if each(false, true) { tab.reload() }
 

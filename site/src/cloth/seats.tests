@@ -77,26 +77,20 @@ test "a finger that rests on a child drags them, unless the touch is interrupted
 
 fn scrolled(tab: BrowserTab) -> F64 { -tab.bounding_box(css("html")).y }
 
-fn swipe(tab: BrowserTab, from: Spot, to: Spot) {
-  Pointer.finger.down(tab, from)
-  Pointer.finger.move(tab, to)
-  Pointer.finger.up(tab)
-}
-
 test "a finger that sets off from a child at once drags them, and the page stays where it is" {
   (child, after) = each(
     ("Cora, seat 3", "Cora Bert Ada Dev Edie Fred"),
     ("Fred, seat 6", "Fred Bert Cora Dev Edie Ada"),
   )
   tab = open_on_phone(390, 800)
-  swipe(tab, middle_of(tab, child), middle_of(tab, "Ada, seat 1"))
+  Pointer.finger.drag(tab, middle_of(tab, child), middle_of(tab, "Ada, seat 1"))
   expect seated(tab) == after and scrolled(tab) == 0.0
 }
 
 test "a swipe from the middle of the table scrolls the page, and moves nobody" {
   tab = open_on_phone(390, 800)
   from = middle_of(tab, css(".cloth"))
-  swipe(tab, from, Spot { ..from, y: from.y - 150.0 })
+  Pointer.finger.drag(tab, from, Spot { ..from, y: from.y - 150.0 })
   expect seated(tab) == "Ada Bert Cora Dev Edie Fred" and scrolled(tab) > 100.0
 }
 
@@ -138,27 +132,19 @@ test "a finger drags whoever can be moved, in any direction, and scrolls from an
   }
 }
 
-// Presses a spot, and slips to the right before letting go.
-fn press(tab: BrowserTab, pointer: Pointer, spot: Spot, lasting: Duration = 0s, slip: F64 = 0.0) {
-  pointer.down(tab, spot)
-  wait(lasting)
-  if slip > 0.0 { pointer.move(tab, Spot { ..spot, x: spot.x + slip }) }
-  pointer.up(tab)
-}
-
 test "pressing two children slowly swaps them" {
   (first, second) = each((0s, 350ms), (1500ms, 1500ms))
   tab = open_on_phone(390, 800)
-  press(tab, :finger, middle_of(tab, in_seat(1)), lasting: first)
-  press(tab, :finger, middle_of(tab, in_seat(2)), lasting: second)
+  Pointer.finger.press(tab, middle_of(tab, in_seat(1)), lasting: first)
+  Pointer.finger.press(tab, middle_of(tab, in_seat(2)), lasting: second)
   expect seated(tab) == "Bert Ada Cora Dev Edie Fred" and is_hand_empty(tab)
 }
 
 test "clicking two children swaps them, though the mouse slips" {
   (first, second) = each((6.0, 0.0), (0.0, 6.0), (6.0, 6.0))
   tab = open_page()
-  press(tab, :mouse, middle_of(tab, in_seat(1)), slip: first)
-  press(tab, :mouse, middle_of(tab, in_seat(2)), slip: second)
+  Pointer.mouse.press(tab, middle_of(tab, in_seat(1)), slip: first)
+  Pointer.mouse.press(tab, middle_of(tab, in_seat(2)), slip: second)
   expect seated(tab) == "Bert Ada Cora Dev Edie Fred" and is_hand_empty(tab)
 }
 
@@ -166,11 +152,11 @@ test "a slow press puts down the child who is held, and so does dragging another
   tab = open_on_phone(390, 800)
   tab.tap("Cora, seat 3")
   wait(1s)
-  press(tab, :finger, middle_of(tab, "Cora, seat 3"), lasting: 500ms)
+  Pointer.finger.press(tab, middle_of(tab, "Cora, seat 3"), lasting: 500ms)
   expect seated(tab) == "Ada Bert Cora Dev Edie Fred" and is_hand_empty(tab)
   tab.tap("Cora, seat 3")
   expect held(tab) == 1 and carried(tab) == 0
-  swipe(tab, middle_of(tab, "Edie, seat 5"), middle_of(tab, "Fred, seat 6"))
+  Pointer.finger.drag(tab, middle_of(tab, "Edie, seat 5"), middle_of(tab, "Fred, seat 6"))
   expect seated(tab) == "Ada Bert Cora Dev Fred Edie" and is_hand_empty(tab)
 }
 
@@ -194,7 +180,7 @@ test "a press that strays up to 10 pixels does what a key does, however long it 
     // Every other press slips off the edge of the child.
     inset = if step % 2 == 0 { 4.0 } else { box.width / 2.0 }
     spot = Spot { x: (box.x + box.width - inset).round(), y: (box.y + box.height / 2.0).round() }
-    press(tab, pointer, spot, lasting: lasting, slip: slip)
+    pointer.press(tab, spot, lasting: lasting, slip: slip)
     by_key.press_in(in_seat(number), "enter")
     expect tab.screen() == by_key.screen()
     wait(1s)
@@ -307,9 +293,8 @@ const cora_is_held = "Who should Cora change places with?"
 test "a child who is dropped on a seat's sandwich takes that seat, and on the pudding goes home" {
   (dish, after) = each((4, "Dev Bert Cora Ada Edie Fred"), (7, "Ada Bert Cora Dev Edie Fred"))
   tab = open_page()
-  Pointer.mouse.down(tab, middle_of(tab, in_seat(1)))
-  Pointer.mouse.move(tab, middle_of(tab, css(".dish[data-place='{dish}']")))
-  Pointer.mouse.up(tab)
+  food = css(".dish[data-place='{dish}']")
+  Pointer.mouse.drag(tab, middle_of(tab, in_seat(1)), middle_of(tab, food))
   expect seated(tab) == after and is_hand_empty(tab)
 }
 
@@ -342,7 +327,7 @@ test "a press on an empty place puts down whoever is held, unless it strays over
   (slip, said, holding) = each((20.0, cora_is_held, 1), (6.0, bert_stays, 0))
   tab = open_on_tuesday()
   tab.click("Cora, seat 3")
-  press(tab, :mouse, middle_of(tab, in_seat(1)), slip: slip)
+  Pointer.mouse.press(tab, middle_of(tab, in_seat(1)), slip: slip)
   expect narration(tab) == said and held(tab) == holding and carried(tab) == 0
   expect seated(tab) == "Bert Ada Cora Dev Edie Fred"
 }
@@ -353,7 +338,7 @@ test "a finger that swipes from an empty place doesn't scroll the page under a d
   Pointer.mouse.down(tab, middle_of(tab, in_seat(3)))
   Pointer.mouse.move(tab, middle_of(tab, in_seat(4)))
   from = middle_of(tab, in_seat(1))
-  swipe(tab, from, Spot { ..from, y: from.y - 60.0 })
+  Pointer.finger.drag(tab, from, Spot { ..from, y: from.y - 60.0 })
   expect scrolled(tab) == 0.0
   Pointer.mouse.up(tab)
   expect seated(tab) == "Bert Ada Dev Cora Edie Fred"

@@ -1,5 +1,6 @@
 import test_tabs { BrowserTab, css, wait }
 import ../helpers/playing { change_seats, choose_picnic, open_on_tuesday, open_page, serve, win }
+import ../helpers/pointers { Pointer, middle_of, spot_in }
 import ../helpers/reading { is_at, lunches_served, motto, seated, today }
 import ../helpers/saves { store_emptied_tables, store_friday, store_picnic }
 import ../rules/picnics
@@ -30,27 +31,13 @@ fn open_on_friday() -> BrowserTab {
 
 type Gesture = click | double_click | slow_double_click | double_tap | held_enter
 
-// Both halves land on the same spot, whatever the first has put there.
 fn make(tab: BrowserTab, gesture: Gesture, control: Str) {
   tab.hover(control)
   match gesture {
     :click => tab.click(control)
     :double_click => tab.double_click(control)
-    :slow_double_click => for _ in 0..2 {
-      tab.pointer_down()
-      tab.pointer_up()
-      wait(850ms)
-    }
-    :double_tap => {
-      spot = tab.bounding_box(control)
-      for _ in 0..2 {
-        on_top = css(if tab.is_visible(css("dialog")) { "dialog" } else { "html" })
-        corner = tab.bounding_box(on_top)
-        tab.finger_down(on_top, spot.x - corner.x + 10.0, spot.y - corner.y + 10.0)
-        tab.finger_up()
-        wait(250ms)
-      }
-    }
+    :slow_double_click => Pointer.mouse.double_press(tab, middle_of(tab, control), 850ms)
+    :double_tap => Pointer.finger.double_press(tab, spot_in(tab, control, 10.0, 10.0), 250ms)
     :held_enter => {
       tab.focus(control)
       tab.key_down("enter")
@@ -86,16 +73,11 @@ test "a double click on a day doesn't answer a question that opens under it" {
   tab.scroll_by(css(".cloth"), 0.0, tab.bounding_box("Take back Tuesday").y - answer.y)
   wait(1s)
 
-  tab.point_at("Take back Tuesday", 10.0, 15.0)
-  for pause in [each(100ms, 600ms, 900ms), 1s] {
-    tab.pointer_down()
-    tab.pointer_up()
-    wait(pause)
-  }
-
+  spot = spot_in(tab, "Take back Tuesday", 10.0, 15.0)
+  Pointer.mouse.double_press(tab, spot, each(100ms, 600ms, 900ms))
+  wait(1s)
   expect lunches_served(tab) == 4 and tab.is_visible(css("dialog"))
-  tab.pointer_down()
-  tab.pointer_up()
+  Pointer.mouse.press(tab, spot)
   expect lunches_served(tab) == 1
 }
 
