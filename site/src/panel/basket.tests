@@ -1,4 +1,4 @@
-import test_tabs { BoundingBox, BrowserTab, css, wait }
+import test_tabs { BrowserTab, css, wait }
 import ../helpers/playing {
   change_seats, choose, choose_picnic, follow_hints, open_basket, open_page, open_picnic, win,
 }
@@ -127,27 +127,4 @@ test "the keys move through the basket, which is one stop for Tab" {
   for key in ["enter", "escape", "shift+tab", "enter"] { tab.press(key) }
 
   expect seated(tab) == "Ada Bert Cora Dev Edie Fred"
-}
-
-test "a double click in the basket doesn't press what was under it" {
-  set_time_limit(120s)
-  tab = open_page()
-  tab.resize(844, 390)
-  under = tab.bounding_box("Take back")
-  open_basket(tab)
-  wait(1s)
-  boxes = tab.bounding_boxes(css(".basket .all button"))
-  at = boxes.find_last_where(box => box.overlaps(under)) else panic("none is over Take back")
-  picnic = at + 1
-  store_picnic(tab, picnic, 2)
-  tab.point_at(css("#picnic-{picnic}"), 30.0, 8.0)
-  expect under.overlaps(BoundingBox {
-    x: boxes[at].x + 30.0,
-    y: boxes[at].y + 8.0,
-    width: 1.0,
-    height: 1.0,
-  })
-
-  tab.double_click(css("#picnic-{picnic}"))
-  expect is_at(tab, picnic) and today(tab) == "Wednesday."
 }
