@@ -1,8 +1,6 @@
 import test_tabs { BrowserTab, css, open_tab, wait }
 import ./helpers/playing { change_seats, open_on_phone, open_on_tuesday }
-import ./helpers/reading {
-  carried, is_at, is_hand_empty, motto, plates, seated, tips_by_keyboard, today,
-}
+import ./helpers/reading { is_at, motto, plates, seated, tips_by_keyboard, today }
 import ./helpers/saves { store_emptied_tables, store_nursery, store_picnic }
 import ./panel/manners { small_print }
 import ./rules/picnics
@@ -21,47 +19,6 @@ test "each child's sandwich is laid, and the pudding's price is shown" {
   expect plates(tab)
     == ["sardine", "strawberry jam", "cheese", "egg", "plum jam", "cress", "blancmange"]
   expect tab.texts(css(".price b")) == ["blancmange", "strawberry jam"]
-}
-
-test "pressing one child and then another makes them change places" {
-  tab = open_tab("/")
-  tab.click("Bert, seat 2")
-  tab.click("Edie, seat 5")
-  expect seated(tab) == "Ada Edie Cora Dev Bert Fred"
-  expect tab.is_focused("Edie, seat 2")
-}
-
-test "pressing a child twice puts them down again" {
-  tab = open_tab("/")
-  tab.click("Bert, seat 2")
-  expect tab.attribute("Bert, seat 2", "aria-pressed") == "true"
-  tab.click("Bert, seat 2")
-  tab.click("Edie, seat 5")
-  expect seated(tab) == "Ada Bert Cora Dev Edie Fred"
-}
-
-test "a child can be dragged onto another, and goes home if dropped anywhere else" {
-  tab = open_tab("/")
-  tab.drag("Ada, seat 1", "Dev, seat 4")
-  wait(1s)
-  expect seated(tab) == "Dev Bert Cora Ada Edie Fred"
-  tab.drag("Bert, seat 2", css("h1"))
-  expect seated(tab) == "Dev Bert Cora Ada Edie Fred"
-  expect is_hand_empty(tab)
-}
-
-test "Escape puts down a child who is held or being dragged" {
-  tab = open_tab("/")
-  tab.click("Bert, seat 2")
-  tab.press("escape")
-  expect tab.attribute("Bert, seat 2", "aria-pressed") == "false"
-  tab.hover("Ada, seat 1")
-  tab.pointer_down()
-  tab.hover("Dev, seat 4")
-  expect carried(tab) == 1
-  tab.press("escape")
-  tab.pointer_up()
-  expect seated(tab) == "Ada Bert Cora Dev Edie Fred" and carried(tab) == 0
 }
 
 test "the sound stays off once it's turned off" {

@@ -1,6 +1,6 @@
 import test_tabs { becomes_true, css, wait }
 import ./helpers/playing { follow_hints, open_on_tuesday, open_page, serve }
-import ./helpers/reading { carried, left_at_tables, motto, narration, plates, seated }
+import ./helpers/reading { left_at_tables, motto, narration, plates, seated }
 
 with test_tabs
 
@@ -62,56 +62,10 @@ test "nobody moves during lunch, and a move afterward clears the threads" {
   expect tab.count(css(".thread")) == 0
 }
 
-test "a child who is held when the bell rings is put down" {
-  tab = open_page()
-  tab.press_in("Ada, seat 1", "enter")
-  tab.click("Ring the bell")
-  expect tab.is_disabled("Hint") and tab.is_disabled("The stitched bell")
-  tab.click("Skip ahead")
-  tab.press_in("Dev, seat 4", "enter")
-  expect seated(tab) == "Ada Bert Cora Dev Edie Fred"
-}
-
-test "a child who is being dragged when the bell rings goes home, and lunch goes on" {
-  tab = open_page()
-  tab.hover("Ada, seat 1")
-  tab.pointer_down()
-  tab.hover("Dev, seat 4")
-  expect carried(tab) == 1
-  tab.press_in("Ring the bell", "enter")
-  expect carried(tab) == 0
-  tab.pointer_up()
-  expect seated(tab) == "Ada Bert Cora Dev Edie Fred" and carried(tab) == 0
-  expect becomes_true(2s, () => narration(tab) == monday[1])
-}
-
 test "ringing again after looking back plays the same lunch from its start" {
   tab = open_page()
   for label in ["Ring the bell", "Skip ahead", "Turn 9", "Ring the bell"] { tab.click(label) }
   expect narration(tab) == monday[0] and plates(tab)[..2] == ["sardine", "strawberry jam"]
-}
-
-test "a hint names a child and a seat, and then says when to ring" {
-  tab = open_page()
-  tab.click("Hint")
-  expect narration(tab) == "Perhaps Bert would be more comfortable in seat 1."
-  playing.change_seats(tab, 2, 1)
-  expect seated(tab) == "Bert Ada Cora Dev Edie Fred"
-  tab.click("Hint")
-  expect narration(tab) == "Everyone is sitting just as they should. Ring the bell."
-}
-
-test "pressing the child and the seat that a hint marks, in either order, takes its advice" {
-  set_time_limit(120s)
-  tab = open_page()
-  tab.click("Hint")
-  expect tab.has_text("Bert, seat 2", "move Bert") and tab.has_text("Ada, seat 1", "to seat 1")
-  for label in each(["Bert, seat 2", "Ada, seat 1"], ["Ada, seat 1", "Bert, seat 2"]) {
-    tab.click(label)
-  }
-
-  expect seated(tab) == "Bert Ada Cora Dev Edie Fred"
-  expect reading.held(tab) == 0 and tab.count(css(".hinted, .mark")) == 0
 }
 
 test "a whole week empties the table and finishes the motto, and Sunday's bell still rings" {
@@ -139,16 +93,4 @@ test "pressing things at random never breaks the page" {
   tab = open_on_tuesday()
   tab.run_random_steps(80)
   expect tab.count(css(".dish")) == 7 and tab.count(css(".seat")) == 6
-}
-
-test "a child who is being dragged is unpicked in their own seat" {
-  set_time_limit(120s)
-  tab = open_page()
-  playing.change_seats(tab, 1, 2)
-  tab.hover("Bert, seat 1")
-  tab.pointer_down()
-  tab.hover("Dev, seat 4")
-  expect carried(tab) == 1
-  for label in ["Ring the bell", "Skip ahead", "Skip ahead"] { tab.press_in(label, "enter") }
-  expect tab.count(css(".holes")) == 1 and carried(tab) == 0
 }

@@ -49,13 +49,6 @@ test "an empty place can't be moved, and goes on trading" {
   )
 }
 
-test "an empty place can't be dragged, or dropped on" {
-  tab = open_on_tuesday()
-  tab.drag("Bert, seat 1, unpicked", "Fred, seat 6")
-  tab.drag("Fred, seat 6", "Bert, seat 1, unpicked")
-  expect seated(tab) == "Bert Ada Cora Dev Edie Fred"
-}
-
 test "the habit stays sewn when the child has gone" {
   tab = open_on_tuesday()
 

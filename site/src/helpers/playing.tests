@@ -3,6 +3,7 @@ import test_tabs { BrowserTab, css }
 import ../rules/picnics { Picnic }
 import ../rules/samplers { Sampler }
 import ./reading { child_selector, in_seat, narration }
+import ./saves { store_nursery, store_table }
 
 // The page is muted, since the simulated browser has no sound.
 pub fn open_page(address: Str = "/", browser: Str = "tab") -> BrowserTab {
@@ -35,6 +36,14 @@ pub fn open_on_tuesday() -> BrowserTab {
   change_seats(tab, 1, 2)
   serve(tab)
   tab.click("On to Tuesday")
+  tab
+}
+
+// The same Tuesday from a save, with few frames, for tests that open it many times.
+pub fn open_on_saved_tuesday(browser: Str = "tab") -> BrowserTab {
+  tab = open_page(browser: browser)
+  tab.set_frame_rate(2)
+  store_nursery(tab, 1)
   tab
 }
 
@@ -72,4 +81,30 @@ pub fn win(tab: BrowserTab) {
   follow_hints(tab)
   serve(tab)
   tab.click(css(".buttons .primary"))
+}
+
+// All but the last are done with keys, so the pointer may be down.
+pub type Interruption =
+  | nothing
+  | bell
+  | whole_lunch
+  | take_back
+  | hint
+  | own_seats
+  | other_table
+  | other_tab
+
+pub fn interrupt(tab: BrowserTab, interruption: Interruption) {
+  match interruption {
+    :nothing => {}
+    :bell => tab.press_in("Ring the bell", "enter")
+    :whole_lunch => for label in ["Ring the bell", "Skip ahead", "Skip ahead"] {
+      tab.press_in(label, "enter")
+    }
+    :take_back => tab.press_in("Take back", "enter")
+    :hint => tab.press_in("Hint", "enter")
+    :own_seats => tab.press_in("Own seats", "enter")
+    :other_table => tab.press_in(css("[role=tab][aria-selected=true]"), "right")
+    :other_tab => store_table(tab, :nursery, [[5, 4, 3, 2, 1, 0]])
+  }
 }
