@@ -1,5 +1,7 @@
 import test_tabs { BrowserTab, css, role, wait }
-import ./helpers/playing { change_seats, follow_hints, open_page, open_picnic, win }
+import ./helpers/playing {
+  change_seats, choose_picnic, follow_hints, open_page, open_picnic, touched, win,
+}
 import ./helpers/reading { is_at, is_unpicked, seated, today }
 import ./helpers/saves { store_picnic, store_table }
 
@@ -130,4 +132,23 @@ test "a picnic can be played while storage is full, which it says, and is saved 
   expect tab.count(role(:alert)) == 0
   tab.reload()
   expect today(tab) == "Wednesday."
+}
+
+test "a week that storage had no room for is still there after another picnic" {
+  tab = open_picnic(3)
+  tab.set_storage_full(true)
+  win(tab)
+  choose_picnic(tab, 4)
+  expect today(tab) == "Monday." and touched(tab) == ["3 5 left"]
+  tab.set_storage_full(false)
+  change_seats(tab, 1, 2)
+  tab.reload()
+  expect touched(tab) == ["3 5 left", "4 6 left"]
+}
+
+test "a picnic opens as it's saved, even if this tab didn't hear of that" {
+  tab = open_page()
+  store_picnic(tab, 8, 3, is_heard: false)
+  choose_picnic(tab, 8)
+  expect today(tab) == "Thursday."
 }

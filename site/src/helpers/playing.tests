@@ -56,6 +56,17 @@ pub fn choose_picnic(tab: BrowserTab, picnic: Picnic) {
   tab.click(css("#picnic-{picnic}"))
 }
 
+// Opens the basket, and reads what it says of each picnic that isn't untouched.
+pub fn touched(tab: BrowserTab) -> List<Text> {
+  open_basket(tab)
+  labels = tab.texts(css(".basket .all button"))
+  tab.click("Close")
+  expect labels.size == 200
+  for at, label in labels { expect label.starts_with("{at + 1} ") }
+
+  labels.filter(label => not label.ends_with(" untouched"))
+}
+
 // The seats have the page's numbers. Keys work in the simulated browser, which is the quicker one.
 pub fn change_seats(tab: BrowserTab, a: Int, b: Int) {
   for number in [a, b] { tab.press_in(in_seat(number), "enter") }

@@ -1,5 +1,5 @@
 // What a test can read off the page.
-import test_tabs { BrowserTab, css }
+import test_tabs { BrowserTab, css, role }
 import ../art/stitches { Floss, Stitch, rising_strokes }
 import ../reader { Scene, Sitter }
 import ../rules/picnics { Picnic }
@@ -95,4 +95,9 @@ pub fn tips_by_keyboard(tab: BrowserTab) -> List<Text> {
   }
 
   tips
+}
+
+// Whether either kind of save says that it has failed.
+pub fn is_warned(tab: BrowserTab) -> Bool {
+  tab.texts(role(:alert)).any(text => text.contains("be saved on this device"))
 }

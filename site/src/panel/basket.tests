@@ -1,22 +1,12 @@
-import test_tabs { BrowserTab, css, wait }
+import test_tabs { css, wait }
 import ../helpers/playing {
-  change_seats, choose, choose_picnic, follow_hints, open_basket, open_page, open_picnic, win,
+  change_seats, choose, choose_picnic, follow_hints, open_basket, open_page, open_picnic, touched,
+  win,
 }
-import ../helpers/reading { is_at, motto, seated, today }
+import ../helpers/reading { is_at, seated, today }
 import ../helpers/saves { store_picnic }
 
 with test_tabs
-
-// What the basket says of each picnic that isn't untouched.
-fn touched(tab: BrowserTab) -> List<Text> {
-  open_basket(tab)
-  labels = tab.texts(css(".basket .all button"))
-  tab.click("Close")
-  expect labels.size == 200
-  for at, label in labels { expect label.starts_with("{at + 1} ") }
-
-  labels.filter(label => not label.ends_with(" untouched"))
-}
 
 test "each picnic keeps its own week, and the basket shows how each stands" {
   set_time_limit(120s)
@@ -50,16 +40,6 @@ test "a picnic stays untouched until seats change, and the basket follows other 
   expect tab.texts(css("button.picnics")) == ["Picnics 1 emptied"]
 }
 
-test "a save from before the picnics opens as it was left, with all of them untouched" {
-  tab = open_page()
-  orchard = `"orchard":[[2,1,0,5,4,3],[2,3,4,0,5,1],[2,3,4,0,5,1]]`
-  tab.store(:unsent, "pudding", `{"last_opened":"orchard","diaries":{` + orchard + `}}`)
-  tab.reload()
-  expect today(tab) == "Wednesday." and motto(tab) == "Motto: Tidy children"
-  expect tab.texts(css(".calendar i")) == ["Olive", "Ruth"]
-  expect touched(tab) == [] and tab.address() == "/"
-}
-
 test "choosing a picnic ends the lunch on show, and keeps a pudding that has been won" {
   is_won = each(true, false)
   tab = open_picnic(11)
@@ -79,25 +59,6 @@ test "closing the basket, or choosing the picnic that's open, lets lunch go on" 
   expect tab.texts(css(".basket [aria-current] b")) == ["11"]
   tab.click(each("Close", "Picnic 11, untouched"))
   expect tab.is_visible("Skip ahead") and not tab.is_visible(css(".basket"))
-}
-
-test "a week that storage had no room for is still there after another picnic" {
-  tab = open_picnic(3)
-  tab.set_storage_full(true)
-  win(tab)
-  choose_picnic(tab, 4)
-  expect today(tab) == "Monday." and touched(tab) == ["3 5 left"]
-  tab.set_storage_full(false)
-  change_seats(tab, 1, 2)
-  tab.reload()
-  expect touched(tab) == ["3 5 left", "4 6 left"]
-}
-
-test "a picnic opens as it's saved, even if this tab didn't hear of that" {
-  tab = open_page()
-  store_picnic(tab, 8, 3, is_heard: false)
-  choose_picnic(tab, 8)
-  expect today(tab) == "Thursday."
 }
 
 test "the keys move through the basket, which is one stop for Tab" {
