@@ -1,6 +1,6 @@
-import test_tabs { css, open_tab }
-import ./helpers/playing { open_on_tuesday }
-import ./helpers/reading { plates, tips_by_keyboard }
+import test_tabs { css, open_tab, wait }
+import ./helpers/playing { open_on_tuesday, open_page }
+import ./helpers/reading { motto, narration, plates, tips_by_keyboard }
 import ./panel/manners { small_print }
 import ./rules/seating { Habit }
 
@@ -29,4 +29,15 @@ test "every tooltip can be reached by keyboard, unless How to play says the same
   known = tips_by_keyboard(tab) + Habit.all.map(habit => "{small_print(habit)}")
   others = known.map(tip => ":not([data-tip='{tip}'])").join("")
   expect tab.count(css("[data-tip]")) > 0 and tab.count(css("[data-tip]{others}")) == 0
+}
+
+test "README.md's example wins Monday as it says" {
+  tab = open_page()
+  tab.drag("Bert, seat 2", "Ada, seat 1")
+  tab.click("Ring the bell")
+  expect narration(tab)
+    == "Bert gives the seventh place the strawberry jam, and gets the blancmange."
+  wait(20s)
+  tab.click("On to Tuesday")
+  expect tab.is_visible("Bert, seat 1, unpicked") and motto(tab) == "Motto: Always"
 }
